@@ -1,0 +1,18 @@
+// Names for the places and lanes of Little Dawdle, for tests that are worked out by hand.
+import ./levels { levels }
+
+pub const dawdle = levels[0]
+
+pub fn place(name: Str) -> Size {
+  dawdle.places.find_where(found => found.landmark.label == name) else panic("no such place")
+}
+
+pub fn lane(name: Str) -> Size {
+  for id in 0..dawdle.village.lanes.size {
+    if dawdle.lane_name(id) == name { return id }
+  }
+
+  panic("no such lane")
+}
+
+pub fn lanes(names: [Str]) -> List<Size> { names.map(name => lane(name)) }

@@ -1,0 +1,69 @@
+// What the player sets up each afternoon: where Tansy starts, and which gates are closed.
+import ./choice { has_way_home, is_her_choice }
+import ./routes { Survey }
+import ./village { LaneId, Minutes, PlaceId, Route, Village }
+
+pub const most_gates = 3
+
+pub type Refusal = too_many_gates | cuts_off(PlaceId)
+
+pub spec fn is_connected(village: Village, closed: [LaneId]) -> Bool {
+  every place in 0..village.place_count { has_way_home(village, closed, place) }
+}
+
+// No place at all is cut off, so she can be moved anywhere without opening a gate.
+pub type Plan {
+  pub readonly village: Village,
+  pub readonly start: PlaceId,
+  pub readonly closed: List<LaneId>,
+}
+  claim @start < @village.place_count
+  claim @closed.size <= most_gates
+  claim is_connected(@village, @closed)
+
+pub fn Plan.new(village: Village, start: PlaceId, closed: [LaneId]) -> Plan {
+  require start < village.place_count
+  claim succeeds == (closed.size <= most_gates and is_connected(village, closed))
+  claim if succeeds {
+    result.village == village and result.start == start and result.closed == closed
+  }
+
+  if closed.size > most_gates { fail Refusal.too_many_gates }
+  if cut_off_place(village, closed) is some(place) { fail Refusal.cuts_off(place) }
+  Plan { village: copy village, start, closed }
+}
+
+fn cut_off_place(village: Village, closed: [LaneId]) -> PlaceId? {
+  claim (result is none) == is_connected(village, closed)
+  claim if result is some(place) { not has_way_home(village, closed, place) }
+
+  minutes = village.minutes()
+  survey = Survey(village, minutes, closed)
+  for place in 0..village.place_count {
+    if survey.route_from(place) is none { return place }
+  }
+
+  none
+}
+
+pub fn Plan.move_start(edit self, place: PlaceId) {
+  require place < @village.place_count
+
+  @start = place
+}
+
+// Opens the lane's gate if it's closed, and otherwise closes it. A refusal changes nothing.
+pub fn Plan.swing_gate(edit self, lane: LaneId) {
+  claim if fails { identical(self, old self) }
+
+  closed = if @closed.has(lane) { @closed.filter(other => other != lane) } else { @closed + [lane] }
+  self = Plan(@village, @start, closed)
+}
+
+// The way that she'd walk if the lanes felt like this.
+pub fn Plan.route(self, felt: [Minutes]) -> Route {
+  require felt.size == @village.lanes.size
+  claim is_her_choice(@village, felt, @closed, @start, result)
+
+  Survey(@village, felt, @closed).route_from(@start) else never
+}
