@@ -1,0 +1,49 @@
+// What can be known from watching. The notebook is never told where the berries are. It starts with
+// every hiding, and crosses out each one that would have sent her another way.
+import ./hidings { Hiding }
+import ./plan { Plan }
+import ./village { LaneId, Minutes, Route }
+
+// The shortest and the longest that a lane may feel.
+pub data Limits { low: Minutes, high: Minutes }
+
+pub spec fn are_within(felt: [Minutes], limits: [Limits]) -> Bool {
+  felt.size == limits.size
+    and every lane in 0..felt.size { limits[lane].low <= felt[lane] <= limits[lane].high }
+}
+
+pub type Notebook { pub readonly lane_count: Size, pub readonly hidings: List<Hiding> }
+  claim every hiding in @hidings { hiding.size == @lane_count }
+
+pub fn Notebook.new(lane_count: Size, take hidings: List<Hiding>) -> Notebook {
+  proved require every hiding in hidings { hiding.size == lane_count }
+
+  Notebook { lane_count, hidings }
+}
+
+pub fn Notebook.record(edit self, plan: Plan, route: [LaneId]) {
+  require plan.village.lanes.size == @lane_count
+  claim @lane_count == old @lane_count
+  claim @hidings == (old @hidings).filter(hiding => plan.route(hiding) == route)
+
+  @hidings.retain(hiding => plan.route(hiding) == route)
+}
+
+pub fn Notebook.limits(self) -> List<Limits> {
+  require not @hidings.is_empty()
+  claim every hiding in @hidings { are_within(hiding, result) }
+
+  List.filled_by(@lane_count, lane => @limits_of(lane))
+}
+
+fn Notebook.limits_of(self, lane: LaneId) -> Limits {
+  require not @hidings.is_empty() and lane < @lane_count
+  claim every hiding in @hidings { result.low <= hiding[lane] <= result.high }
+
+  // They're no wider than they have to be.
+  claim any hiding in @hidings { hiding[lane] == result.low }
+  claim any hiding in @hidings { hiding[lane] == result.high }
+
+  lengths = @hidings.map(hiding => hiding[lane])
+  Limits { low: lengths.min() else never, high: lengths.max() else never }
+}
