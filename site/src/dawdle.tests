@@ -1,5 +1,6 @@
 // Names for the places and lanes of Little Dawdle, for tests that are worked out by hand.
 import ./levels { levels }
+import ./village { Minutes }
 
 pub const dawdle = levels[0]
 
@@ -16,3 +17,10 @@ pub fn lane(name: Str) -> Size {
 }
 
 pub fn lanes(names: [Str]) -> List<Size> { names.map(name => lane(name)) }
+
+// The hiding that has these handfuls on these lanes.
+pub fn hiding_with(patches: [(Str, Int)]) -> List<Minutes> {
+  var felt = dawdle.village.minutes()
+  for (name, handfuls) in patches { felt[lane(name)] -= handfuls }
+  felt
+}
