@@ -1,0 +1,80 @@
+// One season in one village. This is the only file that can see where the berries are.
+import ./choice { is_her_choice }
+import ./hidings { Hiding, all_hidings }
+import ./levels { Level }
+import ./notebook { Limits, Notebook, are_within }
+import ./picking { Walk }
+import ./plan { Plan }
+import ./puzzle { Puzzle }
+import ./village { Route }
+
+// What the notebook says at one time.
+pub data Findings { limits: List<Limits>, hidings_left: Size }
+
+pub data Afternoon { plan: Plan, route: Route, before: Findings, after: Findings }
+
+// The picking ends the game, so here the secret comes out.
+pub data Picking { walk: Walk, handfuls: Int, was_sure: Bool, secret: Hiding }
+
+pub type Game {
+  pub readonly level: Level,
+  pub readonly puzzle: Puzzle,
+  pub readonly notebook: Notebook,
+  pub readonly findings: Findings,
+  pub readonly diary: List<Afternoon> = [],
+  pub readonly picking: Picking? = none,
+  secret: Hiding,
+}
+  claim @notebook.lane_count == @level.village.lanes.size
+
+  // The truth is never crossed out, and so the limits always include it.
+  claim @notebook.hidings.has(@secret)
+  claim are_within(@secret, @findings.limits)
+  claim every afternoon in @diary { is_true_record(afternoon, @secret) }
+
+  // The notebook never promises a basket that turns out short.
+  claim if @picking is some(picking) {
+    picking.secret == @secret and (picking.handfuls >= @level.basket or not picking.was_sure)
+  }
+
+spec fn is_true_record(afternoon: Afternoon, secret: Hiding) -> Bool {
+  plan = afternoon.plan
+  is_her_choice(plan.village, secret, plan.closed, plan.start, afternoon.route)
+    and are_within(secret, afternoon.before.limits)
+    and are_within(secret, afternoon.after.limits)
+}
+
+pub fn Game.new(level: Level, puzzle: Puzzle) -> Game {
+  notebook = Notebook(level.village.lanes.size, all_hidings(level))
+  secret = copy notebook.hidings[puzzle.number]
+  findings = findings_of(notebook)
+  Game { level, puzzle, notebook, findings, secret }
+}
+
+fn findings_of(notebook: Notebook) -> Findings {
+  Findings { limits: notebook.limits(), hidings_left: notebook.hidings.size }
+}
+
+pub fn Game.can_watch(self) -> Bool { @picking is none and @diary.size < @level.afternoons }
+
+// Spends an afternoon seeing which way she goes.
+pub fn Game.watch(edit self, plan: Plan) {
+  require @can_watch() and plan.village == @level.village
+
+  route = plan.route(@secret)
+  before = copy @findings
+  @notebook.record(plan, route)
+  @findings = findings_of(@notebook)
+  @diary.push(Afternoon { plan, route, before, after: @findings })
+}
+
+pub fn Game.pick(edit self, walk: Walk) {
+  require @picking is none and walk.is_home(@level.village)
+
+  @picking = Picking {
+    walk,
+    handfuls: walk.harvest(@level.village, @secret),
+    was_sure: walk.is_sure(@level, @notebook.hidings),
+    secret: @secret,
+  }
+}
