@@ -1,0 +1,68 @@
+// Where things are on the map, in the units of its SVG.
+import ../levels { Level }
+import ../village { LaneId, PlaceId }
+
+pub const width = 900.0
+pub const height = 690.0
+
+pub data Point { x: F64, y: F64 }
+pub Point is vector
+
+pub fn Point.distance_to(self, other: Point) -> F64 {
+  gap = other - self
+  (gap.x * gap.x + gap.y * gap.y).sqrt()
+}
+
+pub fn Point.text(self) -> Text { "{@x.to_fixed(1)} {@y.to_fixed(1)}" }
+
+pub fn Point.translation(self) -> Text { "translate({@text()})" }
+
+pub fn position(level: Level, place: PlaceId) -> Point {
+  Point { x: level.places[place].x, y: level.places[place].y }
+}
+
+// A cubic Bézier curve.
+pub data Curve { from: Point, first_pull: Point, second_pull: Point, to: Point }
+
+// How far each lane strays to the side, near each end, as a share of its length.
+const sways = [(0.13, -0.1), (-0.08, -0.1), (-0.14, 0.12), (0.1, 0.06), (0.12, -0.14)]
+
+pub fn curve(level: Level, id: LaneId) -> Curve {
+  lane = level.village.lanes[id]
+  (from, to) = (position(level, lane.from), position(level, lane.to))
+  along = to - from
+  aside = Point { x: -along.y, y: along.x } * (if lane.is_road { 0.4 } else { 1.0 })
+  (first, second) = sways[id % sways.size]
+  Curve {
+    from,
+    first_pull: from + along / 3.0 + aside * first,
+    second_pull: to - along / 3.0 + aside * second,
+    to,
+  }
+}
+
+// The lane's curve, as it's walked from one of its ends.
+pub fn curve_from(level: Level, id: LaneId, start: PlaceId) -> Curve {
+  forward = curve(level, id)
+  if start == level.village.lanes[id].from { return forward }
+  Curve {
+    from: forward.to,
+    first_pull: forward.second_pull,
+    second_pull: forward.first_pull,
+    to: forward.from,
+  }
+}
+
+// The point that's `share` of the way along, from 0 to 1.
+pub fn Curve.at(self, share: F64) -> Point {
+  rest = 1.0 - share
+  @from * (rest * rest * rest)
+    + @first_pull * (3.0 * rest * rest * share)
+    + @second_pull * (3.0 * rest * share * share)
+    + @to * (share * share * share)
+}
+
+// The command that draws the curve, for a path that has reached its start.
+pub fn Curve.stroke(self) -> Text { "C {@first_pull.text()} {@second_pull.text()} {@to.text()}" }
+
+pub fn Curve.path(self) -> Text { "M {@from.text()} {@stroke()}" }
