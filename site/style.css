@@ -4,5 +4,59 @@
 
 :root {
   --ink: #43342c;
+  --paper: #fffaec;
   --berry: #55215f;
+  --trail: #c2267d;
+  --gate: #e8583c;
+  --rule: #e2d5b8;
+  --radius: 10px;
+  --font-heading: "Iowan Old Style", "Palatino Linotype", Palatino, Georgia, "Liberation Serif", serif;
+}
+
+body { background: #f3ead3; color: var(--ink) }
+h1, h2, h3 { font-family: var(--font-heading); color: var(--berry); letter-spacing: 0 }
+
+.page { max-width: 1560px; margin-inline: auto; padding: 12px 20px 20px; background: none; color: var(--ink) }
+
+.masthead { display: flex; flex-wrap: wrap; align-items: center; gap: 8px 20px; margin-bottom: 10px }
+.masthead h1 { font-size: 1.9rem; font-style: italic; margin-inline-end: auto }
+
+main { display: grid; gap: 16px }
+aside { display: flex; flex-direction: column; gap: 12px; min-width: 0 }
+
+.board { min-width: 0 }
+.goal { margin-bottom: 8px; font-size: .9375rem }
+
+.frame { position: relative; border-radius: 14px; overflow: hidden; box-shadow: 0 0 0 1.5px #8a9c68, 0 6px 18px #43342c2e }
+
+.notice {
+  position: absolute;
+  inset: 10px 10px auto;
+  width: fit-content;
+  margin-inline: auto;
+  padding: 6px 16px;
+  border-radius: 18px;
+  background: var(--ink);
+  color: var(--paper);
+  pointer-events: none;
+}
+.notice:empty { opacity: 0 }
+
+.sheet { padding: 16px; border-radius: 14px; background: var(--paper); box-shadow: 0 0 0 1px var(--rule), 0 2px 8px #43342c14 }
+.sheet h2 { font-size: 1.35rem }
+.today { display: grid; gap: 8px; outline: none }
+
+/* Side by side, the map is as large as the window's height allows. */
+@media (width >= 960px) {
+  .page { width: min(100%, max(960px, (100dvh - 150px) * 900 / 690 + 456px)) }
+  main { grid-template-columns: 1fr 400px }
+}
+
+@media (width < 600px) {
+  .page { padding: 10px 8px 20px }
+  .masthead h1 { font-size: 1.45rem }
+}
+
+@media (prefers-reduced-motion: reduce) {
+  * { animation: none !important; transition: none !important }
 }

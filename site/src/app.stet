@@ -1,20 +1,30 @@
-import ./levels { levels }
-import ./map/geometry { height, position, width }
-import ./map/landmarks
-import ./map/scenery { Scenery }
+import widgets/tooltips
+import ./map/village_map { VillageMap }
+import ./panels/planning { Planning }
+import ./play
+import ./words
 
 view Page() {
-  <main class="light">
-    <h1>"The Long Way Home"</h1>
-    for i, level in levels key i {
-      <svg viewBox="0 0 {width} {height}" role="img" aria-label={level.name}>
-        <Scenery level={level}/>
-        for id, place in level.places key id {
-          <g transform={position(level, id).translation()}>
-            <landmarks.Drawing landmark={place.landmark}/>
-          </g>
-        }
-      </svg>
-    }
-  </main>
+  <div class="page light">
+    <header class="masthead">
+      <h1>"The Long Way Home"</h1>
+    </header>
+    <main>
+      <div class="board">
+        <p class="goal">
+          "Tansy knows of " <b>"{play.level.patches.size} blackberry patches"</b>
+          ", of {words.listed(play.level.patches.map(patch => "{patch}"))} handfuls, and won't tell."
+          " Each handful makes a lane feel a minute shorter to her."
+        </p>
+        <div class="frame">
+          <VillageMap/>
+          <p class="notice" role="status">{play.notice}</p>
+        </div>
+      </div>
+      <aside>
+        <section class="sheet today" tabindex="-1"><Planning/></section>
+      </aside>
+    </main>
+    <tooltips.Tooltips/>
+  </div>
 }

@@ -1,7 +1,59 @@
-import test_tabs { css, open_tab }
+import test_tabs { BrowserTab, css, open_tab, role }
 
-test "each village is drawn with its roads and places" with test_tabs {
+with test_tabs
+
+fn closed_gates(tab: BrowserTab) -> Int { tab.count(css(".lane.closed")) }
+
+test "the first screen has Little Dawdle, with Tansy at the School" {
   tab = open_tab("/")
-  expect tab.count(css(".road")) == 3 + 4 + 5
-  expect tab.count(css(".landmark")) == 7 + 11 + 14
+  expect tab.count(css(".road")) == 3 and tab.count(css(".place")) == 7
+  expect tab.texts(css(".setup span")) == ["From the School, with 0 of 3 gates closed"]
+  expect tab.texts(css(".minutes")) == ["5", "6", "5", "6", "4", "5", "6", "5", "6", "6", "4", "6"]
+  expect tab.count(css(".pip")) == 9 * 3 and tab.count(css(".pip.certain")) == 0
+}
+
+test "a gate closes and opens again, by the pointer or the keys" {
+  tab = open_tab("/")
+  tab.click("Barn–Oak")
+  tab.press_in("Home–Pond", "enter")
+  expect closed_gates(tab) == 2 and tab.attribute("Barn–Oak", "aria-pressed") == "true"
+  tab.press_in("Barn–Oak", "space")
+  expect closed_gates(tab) == 1 and tab.attribute("Barn–Oak", "aria-pressed") == "false"
+  tab.click("Open all")
+  expect closed_gates(tab) == 0
+}
+
+test "a gate that would cut her off stays open, and so does a fourth" {
+  tab = open_tab("/")
+  for lane in ["Barn–School", "Church–School", "Pond–School"] { tab.click(lane) }
+  expect tab.texts(css(".notice")) == ["That would cut the School off from home."]
+  expect closed_gates(tab) == 2
+
+  tab.click("Home–Oak")
+  expect tab.texts(css(".notice")) == [""]
+  tab.click("Home–Mill")
+  expect tab.texts(css(".notice")) == ["Only 3 gates can be closed at once. Open one first."]
+  expect closed_gates(tab) == 3
+}
+
+test "she can start anywhere but home" {
+  tab = open_tab("/")
+  tab.click("Mill")
+  tab.click("Home")
+  expect tab.texts(css(".notice")) == ["She has to start somewhere other than home."]
+  expect tab.texts(css(".setup span")) == ["From the Mill, with 0 of 3 gates closed"]
+}
+
+test "the forecast shows each way that she might go" {
+  tab = open_tab("/")
+  tab.click("Pond")
+  expect tab.has_text(css(".forecast"), "She could go 2 ways.")
+  expect tab.attribute(css(".shares :first-child"), "data-tip")
+    == "Pond → Home, in 70 of 72 hidings"
+  expect tab.count(css(".footprints")) == 3
+  expect tab.count(css(".footprints[data-lane='Oak–Pond']")) == 1
+
+  tab.click("Oak–Pond")
+  expect tab.has_text(css(".forecast"), "The notebook already knows")
+  expect tab.count(css(".footprints")) == 1
 }

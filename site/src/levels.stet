@@ -92,10 +92,10 @@ fn amblewick() -> Level {
 
 fn long_tarrying() -> Level {
   places = [
-    at(:barn, 85, 345), at(:church, 330, 100), at(:dovecote, 560, 95), at(:forge, 270, 300),
-    at(:hives, 100, 580), at(:home, 815, 590), at(:inn, 650, 420), at(:mill, 805, 130),
-    at(:oak, 330, 520), at(:orchard, 560, 600), at(:pond, 470, 370), at(:school, 95, 115),
-    at(:stones, 820, 350), at(:well, 620, 240),
+    at(:barn, 75, 345), at(:church, 330, 100), at(:dovecote, 555, 85), at(:forge, 275, 295),
+    at(:hives, 100, 580), at(:home, 825, 605), at(:inn, 650, 450), at(:mill, 810, 115),
+    at(:oak, 305, 520), at(:orchard, 520, 615), at(:pond, 455, 365), at(:school, 95, 115),
+    at(:stones, 830, 345), at(:well, 630, 255),
   ]
   village = join(places, [
     lane(:barn, :forge, 5), lane(:barn, :hives, 7), lane(:barn, :school, 6),

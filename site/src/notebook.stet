@@ -2,10 +2,15 @@
 // every hiding, and crosses out each one that would have sent her another way.
 import ./hidings { Hiding }
 import ./plan { Plan }
-import ./village { LaneId, Minutes, Route }
+import ./village { Lane, LaneId, Minutes }
 
 // The shortest and the longest that a lane may feel.
 pub data Limits { low: Minutes, high: Minutes }
+
+// The same limits, as handfuls of berries. The shorter that a lane feels, the more it has.
+pub fn Limits.fewest_handfuls(self, lane: Lane) -> Int { lane.minutes - @high }
+
+pub fn Limits.most_handfuls(self, lane: Lane) -> Int { lane.minutes - @low }
 
 pub spec fn are_within(felt: [Minutes], limits: [Limits]) -> Bool {
   felt.size == limits.size

@@ -60,6 +60,10 @@ pub fn Plan.swing_gate(edit self, lane: LaneId) {
   self = Plan(@village, @start, closed)
 }
 
+pub fn Plan.open_all_gates(edit self) {
+  self = Plan(@village, @start, []) catch _ { panic("opening gates cuts nothing off") }
+}
+
 // The way that she'd walk if the lanes felt like this.
 pub fn Plan.route(self, felt: [Minutes]) -> Route {
   require felt.size == @village.lanes.size

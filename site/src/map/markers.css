@@ -1,0 +1,35 @@
+.lane, [role=button] { cursor: pointer; outline: none }
+text { text-anchor: middle; font-family: var(--font-sans); font-weight: 700; fill: var(--ink) }
+
+.reach { fill: none; stroke: transparent; stroke-width: 46; stroke-linecap: round; transition: stroke .15s }
+.closed .reach { stroke: #4a3b3055; stroke-width: 14 }
+
+.milestone { fill: var(--paper); stroke: var(--ink); stroke-width: 1.6 }
+.minutes { font-size: 17px }
+.pip-board { fill: var(--paper); stroke: var(--ink); stroke-width: 1.2 }
+.pip { fill: none; stroke: var(--berry); stroke-width: 1.3 }
+.pip.certain { fill: var(--berry) }
+
+.gate { opacity: 0; scale: .1 1; transition: scale .25s, opacity .15s }
+.gate path { fill: none; stroke-linecap: round }
+.outline { stroke: var(--ink); stroke-width: 7 }
+.bars { stroke: var(--gate); stroke-width: 4.2 }
+.closed .gate { opacity: 1; scale: 1 1 }
+
+.green { fill: #f6e9c6; stroke: #5d8a4c; stroke-width: 3; transition: fill .15s }
+.nameplate { fill: var(--paper); stroke: var(--ink); stroke-width: 1.2 }
+.name { font-family: var(--font-heading); font-size: 15px }
+[aria-pressed=true] > .green { fill: #ffe08a; stroke: var(--berry); stroke-width: 4 }
+
+:focus-visible .milestone, :focus-visible .green { stroke: #1a56db; stroke-width: 5 }
+
+@media (hover: hover) {
+  .lane:hover:not(.closed) .reach { stroke: #ffffff59 }
+  .place:hover .green { fill: #fff3c4 }
+}
+
+/* The map is much smaller on a phone, so its signs take more of it. */
+@media (width < 600px) {
+  .sign { scale: 1.45 }
+  .name, .nameplate { scale: 1.45; translate: 0 -9px }
+}

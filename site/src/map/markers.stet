@@ -1,0 +1,94 @@
+// What can be pressed on the map: a signpost with a gate on each lane, and each place.
+import ../levels { Landmark, Level }
+import ../notebook { Limits }
+import ../village { LaneId, PlaceId }
+import ../words
+import ./geometry { curve, position }
+import ./landmarks
+
+pub view LaneMarker(
+  level: Level,
+  id: LaneId,
+  limits: Limits,
+  is_pressed: Bool,
+  is_closed: Bool,
+  on.press,
+) {
+  live lane = level.village.lanes[id]
+  live fewest = limits.fewest_handfuls(@lane)
+  live most = limits.most_handfuls(@lane)
+  live berries = if @most == 0 { "no berries" } else { "{words.span(@fewest, @most)} handfuls" }
+
+  // The signpost is the button, but a press anywhere along the lane counts.
+  <g class="lane" class.closed={is_closed} on.click={on.press()}>
+    <path class="reach" d={curve(level, id).path()}/>
+    <g transform={curve(level, id).at(0.5).translation()}>
+      <g
+        class="sign"
+        role="button"
+        tabindex="0"
+        aria-label={level.lane_name(id)}
+        aria-description="{words.minutes(@lane.minutes)}, {@berries}"
+        aria-pressed={is_pressed}
+        on.keydown.enter={on.press()}
+        on.keydown.space.prevent={on.press()}
+      >
+        <Gate/>
+        <circle class="milestone" r="14"/>
+        <text class="minutes" y="6">{@lane.minutes}</text>
+        if @most > 0 { <Pips fewest={@fewest} most={@most}/> }
+      </g>
+    </g>
+  </g>
+}
+
+view Gate() {
+  for side in [-1, 1] {
+    <g transform="scale({side} 1) translate(-33 0)">
+      <g class="gate">
+        <path class="outline" d="M 0 -10 h 33 M 0 0 h 33 M 0 10 h 33 M 0 -15 v 30 M 0 10 l 26 -20"/>
+        <path class="bars" d="M 0 -10 h 33 M 0 0 h 33 M 0 10 h 33 M 0 -15 v 30 M 0 10 l 26 -20"/>
+      </g>
+    </g>
+  }
+}
+
+const pip_spacing = 11
+
+// A full pip is a handful that's certainly there, and a hollow one is a handful that may be.
+view Pips(fewest: Int, most: Int) {
+  live left = -F64(most * pip_spacing) / 2.0
+
+  <rect class="pip-board" x={@left - 3.0} y="12" width={most * pip_spacing + 6} height="16" rx="8"/>
+  for pip in 0..most {
+    <circle
+      class="pip"
+      class.certain={pip < fewest}
+      cx={@left + (F64(pip) + 0.5) * F64(pip_spacing)}
+      cy="20"
+      r="3.9"
+    />
+  }
+}
+
+pub view PlaceMarker(level: Level, id: PlaceId, is_start: Bool, on.press) {
+  live landmark = level.places[id].landmark
+  live label_width = 9 * @landmark.label.size + 18
+
+  <g
+    class="place"
+    transform={position(level, id).translation()}
+    role="button"
+    tabindex="0"
+    aria-label={@landmark.label}
+    aria-pressed={is_start}
+    on.click={on.press()}
+    on.keydown.enter={on.press()}
+    on.keydown.space.prevent={on.press()}
+  >
+    <circle class="green" r="38"/>
+    <g transform="translate(0 13)"><landmarks.Drawing landmark={@landmark}/></g>
+    <rect class="nameplate" x={-@label_width / 2} y="18" width={@label_width} height="22" rx="6"/>
+    <text class="name" y="34">{@landmark.label}</text>
+  </g>
+}
