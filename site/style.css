@@ -13,7 +13,8 @@
   --font-heading: "Iowan Old Style", "Palatino Linotype", Palatino, Georgia, "Liberation Serif", serif;
 }
 
-body { background: #f3ead3; color: var(--ink) }
+html, body { background: #f3ead3; color: var(--ink) }
+p, h2 { margin: 0 }
 h1, h2, h3 { font-family: var(--font-heading); color: var(--berry); letter-spacing: 0 }
 
 .page { max-width: 1560px; margin-inline: auto; padding: 12px 20px 20px; background: none; color: var(--ink) }
@@ -44,12 +45,18 @@ aside { display: flex; flex-direction: column; gap: 12px; min-width: 0 }
 
 .sheet { padding: 16px; border-radius: 14px; background: var(--paper); box-shadow: 0 0 0 1px var(--rule), 0 2px 8px #43342c14 }
 .sheet h2 { font-size: 1.35rem }
-.today { display: grid; gap: 8px; outline: none }
+.report { display: grid; gap: 6px }
+.route { color: var(--trail); font-weight: 700 }
+.actions { display: flex; flex-wrap: wrap; gap: 8px; margin-top: auto }
+.today { display: flex; flex-direction: column; flex: none; gap: 8px; min-height: 236px; outline: none }
 
 /* Side by side, the map is as large as the window's height allows. */
 @media (width >= 960px) {
   .page { width: min(100%, max(960px, (100dvh - 150px) * 900 / 690 + 456px)) }
   main { grid-template-columns: 1fr 400px }
+
+  /* The map sets the height, and the notebook scrolls within it. */
+  aside { contain: size; min-height: 560px }
 }
 
 @media (width < 600px) {

@@ -1,5 +1,7 @@
 import widgets/tooltips
 import ./map/village_map { VillageMap }
+import ./panels/notebook_sheet { NotebookSheet }
+import ./panels/watching { LookingBack, Walking }
 import ./panels/planning { Planning }
 import ./play
 import ./words
@@ -22,9 +24,18 @@ view Page() {
         </div>
       </div>
       <aside>
-        <section class="sheet today" tabindex="-1"><Planning/></section>
+        <section class="sheet today" tabindex="-1"><Today/></section>
+        <NotebookSheet/>
       </aside>
     </main>
     <tooltips.Tooltips/>
   </div>
+}
+
+view Today() {
+  match play.stage {
+    :planning => <Planning/>
+    :walking => <Walking/>
+    :looking_back(day) => <LookingBack day={day}/>
+  }
 }

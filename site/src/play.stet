@@ -1,29 +1,81 @@
 // The page's state, and all that a player can do to it.
+import router
 import ./forecast { forecast }
-import ./game { Game }
+import ./game { Afternoon, Findings, Game }
 import ./levels { Level, levels }
 import ./plan { Plan }
-import ./puzzle { deal }
+import ./puzzle { deal, numbered }
 import ./village { LaneId, PlaceId }
 import ./words
 
-pub var game = Game(levels[0], deal(levels[0], Random.below(1_000_000)))
-pub var plan = first_plan(levels[0])
+const milliseconds_a_lane = 850.0
+
+pub type Stage = planning | walking | looking_back(day: Size)
+
+pub var game = first_game()
+pub var stage = Stage.planning
+pub var plan = first_plan(@game.level)
+
+// How far along her route she is, while she's walking.
+pub var lanes_walked = 0.0
 
 // Why the last thing that the player tried didn't happen.
 pub var notice = ""
 
 pub live level = @game.level
-pub live findings = @game.findings
 pub live ways = forecast(@plan, @game.notebook.hidings)
+
+// An afternoon that could teach nothing isn't allowed to be wasted.
+pub live can_send = @stage == :planning and @game.can_watch() and @ways.size > 1
+
+pub live afternoon: Afternoon? = match @stage {
+  :walking => @game.diary.last()
+  :looking_back(day) => @game.diary.get(day)
+  else => none
+}
+
+// The game knows her whole route as she sets off, but the notebook waits until she's home.
+pub live days_written = if @stage == :walking { @game.diary.size - 1 } else { @game.diary.size }
+
+pub live findings: Findings = match @afternoon {
+  some(shown) => if @stage == :walking { shown.before } else { shown.after }
+  none => @game.findings
+}
+
+// The address may name a village and a puzzle, as in ?village=2&puzzle=301.
+fn first_game() -> Game {
+  chosen = levels.get((number_in_address("village") else 1) - 1) else levels[0]
+  if number_in_address("puzzle") is some(number) and numbered(chosen, number) is some(linked) {
+    return Game(chosen, linked)
+  }
+
+  Game(chosen, deal(chosen, Random.below(1_000_000)))
+}
+
+fn number_in_address(name: Str) -> Size? { Size.of(try (try router.query(name)).to_int()) }
 
 fn first_plan(level: Level) -> Plan {
   school = level.places.find_where(place => place.landmark == :school) else panic("no school")
   Plan(level.village, school, []) catch _ { panic("a village is all in one piece") }
 }
 
-pub fn choose_place(place: PlaceId) {
+fn enter(next: Stage) {
+  @stage = next
   @notice = ""
+}
+
+// A change on the map starts from the plan that it shows. Returns false if there's none to change.
+fn resume_planning() -> Bool {
+  if @stage == :walking or not @game.can_watch() { return false }
+  if @afternoon is some(shown) { @plan = shown.plan }
+  enter(:planning)
+  true
+}
+
+pub fn plan_next_afternoon() { _ = resume_planning() }
+
+pub fn choose_place(place: PlaceId) {
+  if not resume_planning() { return }
   if place == @level.village.home {
     @notice = "She has to start somewhere other than home."
     return
@@ -33,11 +85,38 @@ pub fn choose_place(place: PlaceId) {
 }
 
 pub fn choose_lane(lane: LaneId) {
-  @notice = ""
+  if not resume_planning() { return }
   @plan.swing_gate(lane) catch refusal { @notice = words.refusal(@level, refusal) }
 }
 
 pub fn open_all_gates() {
-  @notice = ""
-  @plan.open_all_gates()
+  if resume_planning() { @plan.open_all_gates() }
 }
+
+pub fn send_her_home() {
+  if not @can_send { return }
+  @game.watch(@plan)
+  @lanes_walked = 0.0
+  enter(:walking)
+  if Window.matches_media("(prefers-reduced-motion: reduce)") { arrive() }
+}
+
+task walk_home {
+  run while @stage == :walking
+
+  lane_count = F64(@afternoon?.route.size else 0)
+  var last_frame = await Window.next_frame()
+  while @lanes_walked < lane_count {
+    now = await Window.next_frame()
+
+    // A hidden tab gets no frames, so a long gap counts as a short one.
+    @lanes_walked += min(now - last_frame, 100.0) / milliseconds_a_lane
+    last_frame = now
+  }
+
+  arrive()
+}
+
+pub fn arrive() { look_back(@game.diary.size - 1) }
+
+pub fn look_back(day: Size) { enter(:looking_back(day)) }

@@ -18,6 +18,8 @@ pub fn Lane.other_end(self, place: PlaceId) -> PlaceId {
   if place == @from { @to } else { @from }
 }
 
+pub fn Village.lane_ids(self) -> List<LaneId> { List.filled_by(@lanes.size, id => Size(id)) }
+
 // How long each lane really is, which is how it would feel with no berries.
 pub fn Village.minutes(self) -> List<Minutes> { @lanes.map(lane => lane.minutes) }
 

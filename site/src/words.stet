@@ -1,4 +1,6 @@
 // The sentences that the page builds from the game.
+import ./detour { detour, narrowed_lanes, quickest_route }
+import ./game { Afternoon }
 import ./levels { Level }
 import ./plan { Refusal, most_gates }
 import ./village { LaneId, PlaceId }
@@ -26,4 +28,30 @@ pub fn refusal(level: Level, reason: Refusal) -> Text {
     :too_many_gates => "Only {most_gates} gates can be closed at once. Open one first."
     :cuts_off(place) => "That would cut the {level.place_name(place)} off from home."
   }
+}
+
+pub fn headline(afternoon: Afternoon) -> Text {
+  match detour(afternoon) {
+    :direct => "Straight home"
+    :as_quick => "A different way"
+    :longer(extra) => "A detour of {minutes(extra)}"
+  }
+}
+
+pub fn reasoning(level: Level, afternoon: Afternoon) -> Text {
+  quickest = route(level, afternoon.plan.start, quickest_route(afternoon))
+  match detour(afternoon) {
+    :direct => "That's the quickest way. No other had enough berries to tempt her."
+    :as_quick =>
+      "{quickest} is as quick and would have won the tie, so there are berries on her way."
+    :longer(extra) => "{quickest} is quicker, so her way has at least {handfuls(extra)}."
+  }
+}
+
+pub fn progress(afternoon: Afternoon) -> Text {
+  (before, after) = (afternoon.before.hidings_left, afternoon.after.hidings_left)
+  crossed_out = "That rules out {(before - after).with_commas()} of {before.with_commas()} hidings"
+  narrowed = narrowed_lanes(afternoon).size
+  if narrowed == 0 { return "{crossed_out}, though no lane's limits have moved." }
+  "{crossed_out}, and narrows {narrowed.with_noun("lane", "lanes")}, ringed in gold."
 }

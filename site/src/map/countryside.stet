@@ -41,8 +41,7 @@ fn trace_round(level: Level, first: Side) -> List<Side> {
 fn turn_right(level: Level, side: Side) -> Side {
   lanes = level.village.lanes
   corner = lanes[side.lane].other_end(side.from)
-  exits = List
-    .filled_by(lanes.size, id => id)
+  exits = level.village.lane_ids()
     .filter(id => lanes[id].touches(corner))
     .sorted_by(id => bearing(level, corner, lanes[id].other_end(corner)))
   arrival = exits.find(side.lane) else never

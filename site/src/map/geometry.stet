@@ -66,3 +66,19 @@ pub fn Curve.at(self, share: F64) -> Point {
 pub fn Curve.stroke(self) -> Text { "C {@first_pull.text()} {@second_pull.text()} {@to.text()}" }
 
 pub fn Curve.path(self) -> Text { "M {@from.text()} {@stroke()}" }
+
+// She waits to one side of a place, so that she doesn't hide it.
+const doorstep = Point { x: -41.0, y: 16.0 }
+
+// Where she is when she has walked this many of a route's lanes.
+pub fn point_along(level: Level, start: PlaceId, route: [LaneId], lanes_walked: F64) -> Point {
+  if route.is_empty() { return position(level, start) + doorstep }
+  walked = lanes_walked.clamp(0.0, F64(route.size))
+  at = walked.floor().to_int_clamped(0, route.size - 1)
+  from = level.village.places_along(start, route)[at]
+
+  // She drifts between the doorstep and the lane at each end of the walk.
+  from_either_end = min(walked, F64(route.size) - walked)
+  curve_from(level, route[at], from).at(walked - F64(at))
+    + doorstep * max(1.0 - 3.0 * from_either_end, 0.0)
+}

@@ -10,6 +10,9 @@ text { text-anchor: middle; font-family: var(--font-sans); font-weight: 700; fil
 .pip { fill: none; stroke: var(--berry); stroke-width: 1.3 }
 .pip.certain { fill: var(--berry) }
 
+.narrowed { fill: #ffd75e99; stroke: #e0a100; stroke-width: 2.5; animation: ring .5s ease-out }
+@keyframes ring { from { scale: 2; opacity: 0 } }
+
 .gate { opacity: 0; scale: .1 1; transition: scale .25s, opacity .15s }
 .gate path { fill: none; stroke-linecap: round }
 .outline { stroke: var(--ink); stroke-width: 7 }

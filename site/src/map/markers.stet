@@ -12,6 +12,7 @@ pub view LaneMarker(
   limits: Limits,
   is_pressed: Bool,
   is_closed: Bool,
+  is_narrowed: Bool,
   on.press,
 ) {
   live lane = level.village.lanes[id]
@@ -33,6 +34,7 @@ pub view LaneMarker(
         on.keydown.enter={on.press()}
         on.keydown.space.prevent={on.press()}
       >
+        if is_narrowed { <circle class="narrowed" cy="6" r="30"/> }
         <Gate/>
         <circle class="milestone" r="14"/>
         <text class="minutes" y="6">{@lane.minutes}</text>

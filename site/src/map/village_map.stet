@@ -1,12 +1,34 @@
 // The map, with whatever the game has to show on it.
+import ../detour { narrowed_lanes, quickest_route }
 import ../play
-import ./geometry { Point, curve, height, position, width }
+import ../village { LaneId, PlaceId, Route }
+import ./geometry { height, point_along, width }
 import ./markers { LaneMarker, PlaceMarker }
 import ./scenery { Scenery }
 import ./tansy { Tansy }
+import ./trails { Footprints, PassedUp, Trail }
 
-// She waits to one side of a place, so that she doesn't hide it.
-const doorstep = Point { x: -36.0, y: 16.0 }
+// What the present stage puts on the map.
+data Scene {
+  start: PlaceId,
+  closed: List<LaneId> = [],
+  route: Route = [],
+  narrowed: List<LaneId> = [],
+}
+
+live is_walking = play.stage == :walking
+
+live scene = match play.afternoon {
+  some(afternoon) => Scene {
+    start: afternoon.plan.start,
+    closed: afternoon.plan.closed,
+    route: afternoon.route,
+    narrowed: if @is_walking { [] } else { narrowed_lanes(afternoon) },
+  }
+  none => Scene { start: play.plan.start, closed: play.plan.closed }
+}
+
+live lanes_walked = if @is_walking { play.lanes_walked } else { F64(@scene.route.size) }
 
 pub view VillageMap() {
   <svg
@@ -16,39 +38,41 @@ pub view VillageMap() {
     aria-label="Map of {play.level.name}"
   >
     <Scenery level={play.level}/>
-    <Footprints/>
-    for id, limits in play.findings.limits key id {
-      <LaneMarker
-        level={play.level}
-        id={id}
-        limits={limits}
-        is_pressed={play.plan.closed.has(id)}
-        is_closed={play.plan.closed.has(id)}
-        on.press={play.choose_lane(id)}
-      />
-    }
-    for id in 0..play.level.places.size {
-      <PlaceMarker
-        level={play.level}
-        id={id}
-        is_start={id == play.plan.start}
-        on.press={play.choose_place(id)}
-      />
-    }
-    <Tansy at={position(play.level, play.plan.start) + doorstep} is_walking={false}/>
+    <Routes/>
+    <Markers/>
+    <Tansy
+      at={point_along(play.level, @scene.start, @scene.route, @lanes_walked)}
+      is_walking={@is_walking}
+    />
   </svg>
 }
 
-// Dots mark each lane that she might take, and are larger where that's likelier.
-view Footprints() {
-  for id in 0..play.level.village.lanes.size {
-    hidings = play.ways.sum(way => if way.route.has(id) { way.hidings } else { 0 })
-    if hidings == 0 { continue }
-    <path
-      class="footprints"
-      data-lane={play.level.lane_name(id)}
-      d={curve(play.level, id).path()}
-      stroke-width={3.0 + 6.0 * F64(hidings) / F64(play.findings.hidings_left)}
+view Routes() {
+  if play.stage == :planning { <Footprints level={play.level} ways={play.ways}/> }
+  if play.afternoon is some(afternoon) and not @is_walking {
+    <PassedUp level={play.level} quickest={quickest_route(afternoon)} taken={afternoon.route}/>
+  }
+  <Trail level={play.level} start={@scene.start} route={@scene.route} lanes_walked={@lanes_walked}/>
+}
+
+view Markers() {
+  for id, limits in play.findings.limits key id {
+    <LaneMarker
+      level={play.level}
+      id={id}
+      limits={limits}
+      is_pressed={@scene.closed.has(id)}
+      is_closed={@scene.closed.has(id)}
+      is_narrowed={@scene.narrowed.has(id)}
+      on.press={play.choose_lane(id)}
+    />
+  }
+  for id in 0..play.level.places.size {
+    <PlaceMarker
+      level={play.level}
+      id={id}
+      is_start={id == @scene.start}
+      on.press={play.choose_place(id)}
     />
   }
 }

@@ -19,6 +19,11 @@ pub view Planning() {
     }
   </p>
   <Forecast/>
+  <div class="actions">
+    <button class="primary" disabled={not play.can_send} on.click={play.send_her_home()}>
+      "Send her home"
+    </button>
+  </div>
 }
 
 view Forecast() {

@@ -1,0 +1,44 @@
+// Routes that are drawn along the lanes.
+import ../forecast { Way }
+import ../levels { Level }
+import ../village { LaneId, PlaceId }
+import ./geometry { curve, curve_from }
+
+// Dots mark each lane that she might take, and are larger where that's likelier.
+pub view Footprints(level: Level, ways: [Way]) {
+  for id in 0..level.village.lanes.size {
+    hidings = ways.sum(way => if way.route.has(id) { way.hidings } else { 0 })
+    if hidings == 0 { continue }
+    <path
+      class="footprints"
+      data-lane={level.lane_name(id)}
+      d={curve(level, id).path()}
+      stroke-width={3.0 + 6.0 * F64(hidings) / F64(ways.sum(way => way.hidings))}
+    />
+  }
+}
+
+// A route, as far as it has been walked.
+pub view Trail(level: Level, start: PlaceId, route: [LaneId], lanes_walked: F64) {
+  live places = level.village.places_along(start, route)
+
+  for at, id in route key at {
+    share = min(lanes_walked - F64(at), 1.0)
+    if share <= 0.0 { continue }
+    <path
+      class="trail"
+      data-lane={level.lane_name(id)}
+      d={curve_from(level, id, @places[at]).path()}
+      pathLength="1"
+      stroke-dasharray="{share} 2"
+    />
+  }
+}
+
+// The lanes of the quickest route that she didn't take.
+pub view PassedUp(level: Level, quickest: [LaneId], taken: [LaneId]) {
+  for id in quickest {
+    if taken.has(id) { continue }
+    <path class="passed-up" data-lane={level.lane_name(id)} d={curve(level, id).path()}/>
+  }
+}

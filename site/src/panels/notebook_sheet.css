@@ -1,0 +1,13 @@
+.notebook { display: flex; flex-direction: column; flex: 1; gap: 8px; min-height: 0 }
+header { display: flex; align-items: baseline; justify-content: space-between; gap: 8px }
+.hidings b { font-size: 1.15rem; color: var(--berry) }
+.pages { min-height: 0; overflow-y: auto }
+.blank { padding-block: 8px; color: var(--muted-foreground) }
+
+.diary { margin: 0; padding: 0; list-style: none }
+.diary li { margin: 0; border-bottom: 1px solid var(--rule) }
+.entry { display: flex; align-items: center; gap: 10px; width: 100%; padding: 7px 6px; text-align: start; outline-offset: -2px }
+.entry:hover, .entry[aria-pressed=true] { background: #f6e7ea }
+.day { flex: none; width: 26px; border-radius: 50%; background: var(--berry); color: var(--paper); font-weight: 700; line-height: 26px; text-align: center }
+.lines { display: grid; white-space: normal }
+.lines small { color: var(--muted-foreground) }

@@ -1,0 +1,56 @@
+// The notebook: what's been seen, and what follows from it.
+import ../game { Afternoon }
+import ../play
+import ../words
+
+pub view NotebookSheet() {
+  <section class="sheet notebook">
+    <header>
+      <h2>"Notebook"</h2>
+      <p class="hidings">
+        <b>{play.findings.hidings_left.with_commas()}</b> if play.findings.hidings_left == 1 {
+          " hiding is possible"
+        } else {
+          " hidings are possible"
+        }
+      </p>
+    </header>
+    <div class="pages"><Diary/></div>
+  </section>
+}
+
+view Diary() {
+  if play.days_written == 0 {
+    <p class="blank">
+      "Nothing yet. A "
+      <i>"hiding"</i>
+      " is one way that the patches could lie. After each walk, the notebook crosses out every hiding that would have sent her another way."
+    </p>
+  }
+  <ol class="diary">
+    for day in reverse 0..play.days_written {
+      afternoon = play.game.diary.get(day) else continue
+      <li><Entry day={day} afternoon={afternoon}/></li>
+    }
+  </ol>
+}
+
+view Entry(day: Size, afternoon: Afternoon) {
+  live closed = afternoon.plan.closed.map(lane => play.level.lane_name(lane))
+
+  <button
+    class="plain entry"
+    aria-pressed={play.stage == :looking_back(day)}
+    on.click={play.look_back(day)}
+  >
+    <span class="day">{day + 1}</span>
+    <span class="lines">
+      <b>{words.route(play.level, afternoon.plan.start, afternoon.route)}</b>
+      <small>
+        "{words.headline(afternoon)}, with "
+        if @closed.is_empty() { "no gates" } else { {words.listed(@closed)} }
+        " closed"
+      </small>
+    </span>
+  </button>
+}

@@ -1,0 +1,84 @@
+import test_tabs { css, open_tab, wait }
+import ../playing { barn_puzzle, draws, pips, send_from }
+
+with test_tabs
+
+// By the Barn is 15 minutes and by the Pond is 12. The Barn wins a tie, so she needs 3 handfuls
+// more on its three lanes than on Pond–School. That's 3 × 2 hidings with both patches there, and
+// 3 × 5 with the large one there and the small one on neither route, less the one where Home–Oak
+// and Oak–Pond draw her a third way.
+test "a detour is drawn, explained and written down" {
+  tab = open_tab(barn_puzzle)
+  send_from(tab, "School", [])
+  expect tab.is_visible("Afternoon 1: a detour of 3 minutes")
+  expect tab.texts(css(".report p")) == [
+    "School → Barn → Oak → Home",
+    "School → Pond → Home is quicker, so her way has at least 3 handfuls.",
+    "That rules out 52 of 72 hidings, and narrows 6 lanes, ringed in gold.",
+  ]
+  expect draws(tab, "trail", ["Barn–School", "Barn–Oak", "Home–Oak"])
+  expect draws(tab, "passed-up", ["Pond–School", "Home–Pond"])
+  expect tab.count(css(".narrowed")) == 6
+  expect pips(tab, "Pond–School") == (0, 0) and pips(tab, "Mill–Pond") == (0, 2)
+  expect tab.texts(css(".entry small")) == ["A detour of 3 minutes, with no gates closed"]
+}
+
+test "the notebook waits until she's home, and so does the map" {
+  tab = open_tab(barn_puzzle)
+  tab.click("Send her home")
+  wait(1s)
+  tab.click("Home–Oak")
+  tab.click("Mill")
+  expect tab.count(css(".closed")) == 0 and tab.attribute("School", "aria-pressed") == "true"
+  expect draws(tab, "trail", ["Barn–School", "Barn–Oak"])
+  expect tab.texts(css(".hidings b")) == ["72"] and tab.count(css(".entry")) == 0
+  expect pips(tab, "Pond–School") == (0, 3)
+
+  wait(2s)
+  expect tab.texts(css(".hidings b")) == ["20"] and tab.count(css(".entry")) == 1
+}
+
+test "she's home at once for someone who has asked for less motion" {
+  tab = open_tab(barn_puzzle)
+  tab.set_reduced_motion(true)
+  tab.click("Send her home")
+  expect tab.is_visible("Next afternoon")
+}
+
+test "the same plan can't waste a second afternoon" {
+  tab = open_tab(barn_puzzle)
+  send_from(tab, "School", [])
+  tab.click("Next afternoon")
+  expect tab.is_visible("Afternoon 2 of 7") and tab.is_disabled("Send her home")
+}
+
+test "keeping to the quickest way is explained" {
+  tab = open_tab(barn_puzzle)
+  send_from(tab, "Church", [])
+  expect tab.is_visible("Afternoon 1: straight home") and draws(tab, "passed-up", [])
+}
+
+// School → Barn → Oak → Home and School → Pond → Oak → Home both take 15 minutes.
+test "a way that should have lost a tie is explained" {
+  tab = open_tab("/?village=1&puzzle=71")  // It has berries on Oak–Pond and Pond–School.
+  send_from(tab, "School", ["Home–Pond"])
+  expect tab.is_visible("Afternoon 1: a different way")
+  expect tab.texts(css(".route")) == ["School → Pond → Oak → Home"]
+  expect tab.has_text(
+    css(".report"),
+    "School → Barn → Oak → Home is as quick and would have won the tie",
+  )
+}
+
+test "an old page shows its own day, and a change there starts from its plan" {
+  tab = open_tab(barn_puzzle)
+  send_from(tab, "Church", ["Barn–Pond"])
+  send_from(tab, "School", [])
+  tab.click(css(".entry", showing: "Church → Pond → Home"))
+  expect draws(tab, "trail", ["Church–Pond", "Home–Pond"])
+  expect tab.attribute("Barn–Pond", "aria-pressed") == "true" and pips(tab, "Pond–School") == (0, 3)
+
+  tab.click("Home–Pond")
+  expect tab.is_visible("Afternoon 3 of 7") and pips(tab, "Pond–School") == (0, 0)
+  expect tab.texts(css(".setup span")) == ["From the Church, with 2 of 3 gates closed"]
+}
