@@ -47,6 +47,9 @@ aside { display: flex; flex-direction: column; gap: 12px; min-width: 0 }
 .sheet h2 { font-size: 1.35rem }
 .report { display: grid; gap: 6px }
 .route { color: var(--trail); font-weight: 700 }
+.footnote { margin-top: 8px; font-size: .8125rem; color: var(--muted-foreground) }
+.limits { --row-background: var(--paper); border: 0; border-radius: 0; background: none }
+.limits :is(td, th) { height: auto; padding: 4px 6px; background: none }
 .actions { display: flex; flex-wrap: wrap; gap: 8px; margin-top: auto }
 .today { display: flex; flex-direction: column; flex: none; gap: 8px; min-height: 236px; outline: none }
 

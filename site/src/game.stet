@@ -6,10 +6,18 @@ import ./notebook { Limits, Notebook, are_within }
 import ./picking { Walk }
 import ./plan { Plan }
 import ./puzzle { Puzzle }
-import ./village { Route }
+import ./village { LaneId, Route, Village }
 
 // What the notebook says at one time.
-pub data Findings { limits: List<Limits>, hidings_left: Size }
+pub data Findings { limits: List<Limits>, hidings_left: Size, with_berries: List<Size> }
+
+// The share of the hidings that have berries on a lane. It's only 0 or 100 when that's certain.
+pub fn Findings.percent_chance(self, lane: LaneId) -> Int {
+  count = @with_berries[lane]
+  if count == 0 { return 0 }
+  if count == @hidings_left { return 100 }
+  ((200 * count + @hidings_left) / (2 * @hidings_left)).clamp(1, 99)
+}
 
 pub data Afternoon { plan: Plan, route: Route, before: Findings, after: Findings }
 
@@ -47,12 +55,16 @@ spec fn is_true_record(afternoon: Afternoon, secret: Hiding) -> Bool {
 pub fn Game.new(level: Level, puzzle: Puzzle) -> Game {
   notebook = Notebook(level.village.lanes.size, all_hidings(level))
   secret = copy notebook.hidings[puzzle.number]
-  findings = findings_of(notebook)
+  findings = findings_of(level.village, notebook)
   Game { level, puzzle, notebook, findings, secret }
 }
 
-fn findings_of(notebook: Notebook) -> Findings {
-  Findings { limits: notebook.limits(), hidings_left: notebook.hidings.size }
+fn findings_of(village: Village, notebook: Notebook) -> Findings {
+  Findings {
+    limits: notebook.limits(),
+    hidings_left: notebook.hidings.size,
+    with_berries: notebook.with_berries(village),
+  }
 }
 
 pub fn Game.can_watch(self) -> Bool { @picking is none and @diary.size < @level.afternoons }
@@ -64,7 +76,7 @@ pub fn Game.watch(edit self, plan: Plan) {
   route = plan.route(@secret)
   before = copy @findings
   @notebook.record(plan, route)
-  @findings = findings_of(@notebook)
+  @findings = findings_of(@level.village, @notebook)
   @diary.push(Afternoon { plan, route, before, after: @findings })
 }
 

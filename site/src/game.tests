@@ -19,3 +19,8 @@ test "doing as Gran says fills the basket for sure, with afternoons to spare" {
 }
 
 test "there's no puzzle beyond the last hiding" { expect numbered(levels[0], 72) is none }
+
+test "a chance is rounded to the nearest percent, but never to a certainty" {
+  findings = Findings { limits: [], hidings_left: 1000, with_berries: [0, 1, 224, 226, 999, 1000] }
+  expect List.filled_by(6, lane => findings.percent_chance(lane)) == [0, 1, 22, 23, 99, 100]
+}

@@ -1,8 +1,8 @@
 // What can be known from watching. The notebook is never told where the berries are. It starts with
 // every hiding, and crosses out each one that would have sent her another way.
-import ./hidings { Hiding }
+import ./hidings { Hiding, handfuls_on }
 import ./plan { Plan }
-import ./village { Lane, LaneId, Minutes }
+import ./village { Lane, LaneId, Minutes, Village }
 
 // The shortest and the longest that a lane may feel.
 pub data Limits { low: Minutes, high: Minutes }
@@ -32,6 +32,11 @@ pub fn Notebook.record(edit self, plan: Plan, route: [LaneId]) {
   claim @hidings == (old @hidings).filter(hiding => plan.route(hiding) == route)
 
   @hidings.retain(hiding => plan.route(hiding) == route)
+}
+
+// For each lane, how many of the hidings have berries on it.
+pub fn Notebook.with_berries(self, village: Village) -> List<Size> {
+  village.lane_ids().map(lane => @hidings.count(hiding => handfuls_on(village, hiding, lane) > 0))
 }
 
 pub fn Notebook.limits(self) -> List<Limits> {

@@ -62,6 +62,12 @@ pub fn Curve.at(self, share: F64) -> Point {
     + @to * (share * share * share)
 }
 
+// The same, moved this far to one side of the curve.
+pub fn Curve.beside(self, share: F64, distance: F64) -> Point {
+  (here, ahead) = (@at(share), @at(share + 0.01))
+  here + Point { x: here.y - ahead.y, y: ahead.x - here.x } * (distance / here.distance_to(ahead))
+}
+
 // The command that draws the curve, for a path that has reached its start.
 pub fn Curve.stroke(self) -> Text { "C {@first_pull.text()} {@second_pull.text()} {@to.text()}" }
 

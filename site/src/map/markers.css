@@ -6,7 +6,7 @@ text { text-anchor: middle; font-family: var(--font-sans); font-weight: 700; fil
 
 .milestone { fill: var(--paper); stroke: var(--ink); stroke-width: 1.6 }
 .minutes { font-size: 17px }
-.pip-board { fill: var(--paper); stroke: var(--ink); stroke-width: 1.2 }
+.pip-board { transition: fill .6s; stroke: var(--ink); stroke-width: 1.2 }
 .pip { fill: none; stroke: var(--berry); stroke-width: 1.3 }
 .pip.certain { fill: var(--berry) }
 

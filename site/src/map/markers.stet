@@ -10,6 +10,7 @@ pub view LaneMarker(
   level: Level,
   id: LaneId,
   limits: Limits,
+  percent_chance: Int,
   is_pressed: Bool,
   is_closed: Bool,
   is_narrowed: Bool,
@@ -38,7 +39,9 @@ pub view LaneMarker(
         <Gate/>
         <circle class="milestone" r="14"/>
         <text class="minutes" y="6">{@lane.minutes}</text>
-        if @most > 0 { <Pips fewest={@fewest} most={@most}/> }
+        if @most > 0 {
+          <Pips fewest={@fewest} most={@most} percent_chance={percent_chance}/>
+        }
       </g>
     </g>
   </g>
@@ -58,10 +61,19 @@ view Gate() {
 const pip_spacing = 11
 
 // A full pip is a handful that's certainly there, and a hollow one is a handful that may be.
-view Pips(fewest: Int, most: Int) {
+// The board blushes as berries get likelier.
+view Pips(fewest: Int, most: Int, percent_chance: Int) {
   live left = -F64(most * pip_spacing) / 2.0
 
-  <rect class="pip-board" x={@left - 3.0} y="12" width={most * pip_spacing + 6} height="16" rx="8"/>
+  <rect
+    class="pip-board"
+    fill="hsl(328 88% {99.0 - 0.3 * F64(percent_chance)}%)"
+    x={@left - 3.0}
+    y="12"
+    width={most * pip_spacing + 6}
+    height="16"
+    rx="8"
+  />
   for pip in 0..most {
     <circle
       class="pip"

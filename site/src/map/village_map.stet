@@ -2,6 +2,7 @@
 import ../detour { narrowed_lanes, quickest_route }
 import ../play
 import ../village { LaneId, PlaceId, Route }
+import ./brambles { Brambles }
 import ./geometry { height, point_along, width }
 import ./markers { LaneMarker, PlaceMarker }
 import ./scenery { Scenery }
@@ -38,6 +39,13 @@ pub view VillageMap() {
     aria-label="Map of {play.level.name}"
   >
     <Scenery level={play.level}/>
+    for id, lane in play.level.village.lanes key id {
+      <Brambles
+        level={play.level}
+        lane={id}
+        handfuls={play.findings.limits[id].fewest_handfuls(lane)}
+      />
+    }
     <Routes/>
     <Markers/>
     <Tansy
@@ -61,6 +69,7 @@ view Markers() {
       level={play.level}
       id={id}
       limits={limits}
+      percent_chance={play.findings.percent_chance(id)}
       is_pressed={@scene.closed.has(id)}
       is_closed={@scene.closed.has(id)}
       is_narrowed={@scene.narrowed.has(id)}

@@ -1,7 +1,8 @@
-.notebook { display: flex; flex-direction: column; flex: 1; gap: 8px; min-height: 0 }
+.notebook { display: flex; flex-direction: column; flex: 1; gap: 4px; min-height: 0 }
 header { display: flex; align-items: baseline; justify-content: space-between; gap: 8px }
 .hidings b { font-size: 1.15rem; color: var(--berry) }
-.pages { min-height: 0; overflow-y: auto }
+header, .notebook > :global([role=tablist]) { flex: none }
+.pages { min-height: 0; margin: 0; padding: 0; overflow-y: auto }
 .blank { padding-block: 8px; color: var(--muted-foreground) }
 
 .diary { margin: 0; padding: 0; list-style: none }

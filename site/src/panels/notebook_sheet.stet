@@ -1,9 +1,18 @@
 // The notebook: what's been seen, and what follows from it.
+import widgets/tabs
 import ../game { Afternoon }
 import ../play
 import ../words
+import ./lane_table { LaneTable }
+
+table Part | label: Str {
+  diary    | "Diary"
+  lanes    | "Lanes"
+}
 
 pub view NotebookSheet() {
+  var part = Part.diary
+
   <section class="sheet notebook">
     <header>
       <h2>"Notebook"</h2>
@@ -15,7 +24,21 @@ pub view NotebookSheet() {
         }
       </p>
     </header>
-    <div class="pages"><Diary/></div>
+    <tabs.Tabs
+      id="notebook"
+      aria-label="Notebook"
+      items={Part.all}
+      selected={@part}
+      on.select={@part = value}
+    >
+      view label(tab) { {tab.label} }
+    </tabs.Tabs>
+    <tabs.Panel id="notebook" class="pages">
+      match @part {
+        :diary => <Diary/>
+        :lanes => <LaneTable/>
+      }
+    </tabs.Panel>
   </section>
 }
 

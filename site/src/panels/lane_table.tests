@@ -1,0 +1,36 @@
+import test_tabs { css, open_tab }
+import ../playing { barn_puzzle, pips, send_from }
+
+with test_tabs
+
+// Of the 20 hidings that fit her detour, Barn–Oak has the large patch in 7 and the small one in 2.
+// Home–Oak has one fewer, and each lane off both routes has the small one in 3, or Oak–Pond in 2.
+test "the table has each hedged lane's limits, with the likeliest first" {
+  tab = open_tab(barn_puzzle)
+  tab.click("Lanes")
+  expect tab.texts(css("tbody tr:first-child > *")) == ["Barn–Oak", "2–5 of 5", "0–3", "22%"]
+
+  send_from(tab, "School", [])
+  expect tab.texts(css("tbody tr > *")).chunks(4).map(row => row.join(" | ")) == [
+    "Barn–Oak | 2–5 of 5 | 0–3 | 45%",
+    "Barn–School | 2–5 of 5 | 0–3 | 45%",
+    "Home–Oak | 2–5 of 5 | 0–3 | 40%",
+    "Barn–Pond | 4–6 of 6 | 0–2 | 15%",
+    "Church–Mill | 4–6 of 6 | 0–2 | 15%",
+    "Home–Mill | 4–6 of 6 | 0–2 | 15%",
+    "Mill–Pond | 4–6 of 6 | 0–2 | 15%",
+    "Oak–Pond | 2–4 of 4 | 0–2 | 10%",
+    "Pond–School | 6 of 6 | 0 | 0%",
+  ]
+}
+
+test "berries that are certain fill their pips, and show in the hedges" {
+  tab = open_tab(barn_puzzle)
+  send_from(tab, "School", [])
+  expect tab.count(css(".handful")) == 0
+
+  // She spends 3 minutes more to go by the Oak, so the large patch is on that lane.
+  send_from(tab, "Barn", ["Home–Oak"])
+  expect pips(tab, "Barn–Oak") == (3, 3) and pips(tab, "Barn–School") == (0, 2)
+  expect tab.count(css(".handful")) == 3 and tab.count(css(".handful[data-lane='Barn–Oak']")) == 3
+}
