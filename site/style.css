@@ -46,6 +46,8 @@ aside { display: flex; flex-direction: column; gap: 12px; min-width: 0 }
 .sheet { padding: 16px; border-radius: 14px; background: var(--paper); box-shadow: 0 0 0 1px var(--rule), 0 2px 8px #43342c14 }
 .sheet h2 { font-size: 1.35rem }
 .report { display: grid; gap: 6px }
+.outlook { display: flex; align-items: center; gap: 14px }
+.good-news { padding: 5px 10px; border-radius: 8px; background: #ffeaa6; font-weight: 700 }
 .route { color: var(--trail); font-weight: 700 }
 .footnote { margin-top: 8px; font-size: .8125rem; color: var(--muted-foreground) }
 .limits { --row-background: var(--paper); border: 0; border-radius: 0; background: none }

@@ -2,6 +2,7 @@ import widgets/tooltips
 import ./map/village_map { VillageMap }
 import ./panels/notebook_sheet { NotebookSheet }
 import ./panels/watching { LookingBack, Walking }
+import ./panels/picking_day { PickingDay }
 import ./panels/planning { Planning }
 import ./play
 import ./words
@@ -16,7 +17,9 @@ view Page() {
         <p class="goal">
           "Tansy knows of " <b>"{play.level.patches.size} blackberry patches"</b>
           ", of {words.listed(play.level.patches.map(patch => "{patch}"))} handfuls, and won't tell."
-          " Each handful makes a lane feel a minute shorter to her."
+          " Each handful makes a lane feel a minute shorter to her. Find "
+          <b>{words.handfuls(play.level.basket)}</b>
+          " to fill your basket."
         </p>
         <div class="frame">
           <VillageMap/>
@@ -35,6 +38,7 @@ view Page() {
 view Today() {
   match play.stage {
     :planning => <Planning/>
+    :picking => <PickingDay/>
     :walking => <Walking/>
     :looking_back(day) => <LookingBack day={day}/>
   }

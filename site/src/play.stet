@@ -10,14 +10,14 @@ import ./words
 
 const milliseconds_a_lane = 850.0
 
-pub type Stage = planning | walking | looking_back(day: Size)
+pub type Stage = planning | walking | looking_back(day: Size) | picking
 
 pub var game = first_game()
 pub var stage = Stage.planning
 pub var plan = first_plan(@game.level)
 
-// How far along her route she is, while she's walking.
-pub var lanes_walked = 0.0
+// How many lanes she has walked since she set off.
+var stride = 0.0
 
 // Why the last thing that the player tried didn't happen.
 pub var notice = ""
@@ -36,6 +36,12 @@ pub live afternoon: Afternoon? = match @stage {
 
 // The game knows her whole route as she sets off, but the notebook waits until she's home.
 pub live days_written = if @stage == :walking { @game.diary.size - 1 } else { @game.diary.size }
+
+pub live lanes_walked = if @stage == :walking {
+  @stride
+} else {
+  F64(@afternoon?.route.size else 0)
+}
 
 pub live findings: Findings = match @afternoon {
   some(shown) => if @stage == :walking { shown.before } else { shown.after }
@@ -64,9 +70,16 @@ fn enter(next: Stage) {
   @notice = ""
 }
 
+pub fn tell(message: Str) { @notice = message }
+
 // A change on the map starts from the plan that it shows. Returns false if there's none to change.
 fn resume_planning() -> Bool {
-  if @stage == :walking or not @game.can_watch() { return false }
+  if @stage == :walking { return false }
+  if not @game.can_watch() {
+    @notice = "There are no afternoons left."
+    return false
+  }
+
   if @afternoon is some(shown) { @plan = shown.plan }
   enter(:planning)
   true
@@ -96,7 +109,7 @@ pub fn open_all_gates() {
 pub fn send_her_home() {
   if not @can_send { return }
   @game.watch(@plan)
-  @lanes_walked = 0.0
+  @stride = 0.0
   enter(:walking)
   if Window.matches_media("(prefers-reduced-motion: reduce)") { arrive() }
 }
@@ -106,11 +119,11 @@ task walk_home {
 
   lane_count = F64(@afternoon?.route.size else 0)
   var last_frame = await Window.next_frame()
-  while @lanes_walked < lane_count {
+  while @stride < lane_count {
     now = await Window.next_frame()
 
     // A hidden tab gets no frames, so a long gap counts as a short one.
-    @lanes_walked += min(now - last_frame, 100.0) / milliseconds_a_lane
+    @stride += min(now - last_frame, 100.0) / milliseconds_a_lane
     last_frame = now
   }
 
@@ -120,3 +133,5 @@ task walk_home {
 pub fn arrive() { look_back(@game.diary.size - 1) }
 
 pub fn look_back(day: Size) { enter(:looking_back(day)) }
+
+pub fn go_picking() { enter(:picking) }

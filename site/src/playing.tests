@@ -25,3 +25,14 @@ pub fn pips(tab: BrowserTab, lane: Str) -> (Int, Int) {
     tab.count(css("[aria-label='{lane}'] .pip")),
   )
 }
+
+// These three afternoons leave only the true hiding.
+pub fn solve_barn_puzzle(tab: BrowserTab) {
+  send_from(tab, "School", [])
+  send_from(tab, "Barn", ["Home–Oak"])
+  send_from(tab, "School", ["Barn–Oak", "Pond–School"])
+}
+
+pub fn click_each(tab: BrowserTab, labels: [Str]) {
+  for label in labels { tab.click(label) }
+}

@@ -20,6 +20,10 @@ pub fn Lane.other_end(self, place: PlaceId) -> PlaceId {
 
 pub fn Village.lane_ids(self) -> List<LaneId> { List.filled_by(@lanes.size, id => Size(id)) }
 
+pub fn Village.lane_between(self, one: PlaceId, other: PlaceId) -> LaneId? {
+  @lanes.find_where(lane => lane.touches(one) and lane.other_end(one) == other)
+}
+
 // How long each lane really is, which is how it would feel with no berries.
 pub fn Village.minutes(self) -> List<Minutes> { @lanes.map(lane => lane.minutes) }
 

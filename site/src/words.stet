@@ -2,6 +2,7 @@
 import ./detour { detour, narrowed_lanes, quickest_route }
 import ./game { Afternoon }
 import ./levels { Level }
+import ./picking { Misstep, Prospect, Walk }
 import ./plan { Refusal, most_gates }
 import ./village { LaneId, PlaceId }
 
@@ -54,4 +55,19 @@ pub fn progress(afternoon: Afternoon) -> Text {
   narrowed = narrowed_lanes(afternoon).size
   if narrowed == 0 { return "{crossed_out}, though no lane's limits have moved." }
   "{crossed_out}, and narrows {narrowed.with_noun("lane", "lanes")}, ringed in gold."
+}
+
+pub fn misstep(level: Level, walk: Walk, reason: Misstep) -> Text {
+  match reason {
+    :not_from_here => "Go on by a lane from where you've got to: {level.place_name(walk.end())}."
+    :walked_already => "You've already picked along that lane."
+    :too_far => "That would make the walk longer than {minutes(level.picking_minutes)}."
+  }
+}
+
+pub fn prospect(level: Level, outlook: Prospect, hidings_left: Size) -> Text {
+  gathers = "It gathers {span(outlook.least, outlook.most)} of the {level.basket} handfuls you need"
+  if outlook.least >= level.basket { return "It's sure to fill the basket." }
+  if outlook.fills == 0 { return "{gathers}." }
+  "{gathers}, and is enough in {outlook.fills.with_commas()} of {hidings_left.with_commas()} hidings."
 }

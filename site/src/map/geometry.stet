@@ -76,9 +76,12 @@ pub fn Curve.path(self) -> Text { "M {@from.text()} {@stroke()}" }
 // She waits to one side of a place, so that she doesn't hide it.
 const doorstep = Point { x: -41.0, y: 16.0 }
 
+pub fn doorstep_of(level: Level, place: PlaceId) -> Point { position(level, place) + doorstep }
+
 // Where she is when she has walked this many of a route's lanes.
 pub fn point_along(level: Level, start: PlaceId, route: [LaneId], lanes_walked: F64) -> Point {
-  if route.is_empty() { return position(level, start) + doorstep }
+  require not route.is_empty()
+
   walked = lanes_walked.clamp(0.0, F64(route.size))
   at = walked.floor().to_int_clamped(0, route.size - 1)
   from = level.village.places_along(start, route)[at]

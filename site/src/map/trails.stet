@@ -35,6 +35,13 @@ pub view Trail(level: Level, start: PlaceId, route: [LaneId], lanes_walked: F64)
   }
 }
 
+// The player's own walk.
+pub view PickingTrail(level: Level, route: [LaneId]) {
+  for id in route {
+    <path class="picking" data-lane={level.lane_name(id)} d={curve(level, id).path()}/>
+  }
+}
+
 // The lanes of the quickest route that she didn't take.
 pub view PassedUp(level: Level, quickest: [LaneId], taken: [LaneId]) {
   for id in quickest {

@@ -1,35 +1,35 @@
 // The map, with whatever the game has to show on it.
 import ../detour { narrowed_lanes, quickest_route }
+import ../outing
 import ../play
 import ../village { LaneId, PlaceId, Route }
+import ./basket { BasketDrawing }
 import ./brambles { Brambles }
-import ./geometry { height, point_along, width }
+import ./geometry { doorstep_of, height, point_along, width }
 import ./markers { LaneMarker, PlaceMarker }
 import ./scenery { Scenery }
 import ./tansy { Tansy }
-import ./trails { Footprints, PassedUp, Trail }
+import ./trails { Footprints, PassedUp, PickingTrail, Trail }
 
-// What the present stage puts on the map.
-data Scene {
-  start: PlaceId,
+// What the present stage marks on the lanes and places.
+data Marks {
+  start: PlaceId? = none,
   closed: List<LaneId> = [],
-  route: Route = [],
+  picked: Route = [],
   narrowed: List<LaneId> = [],
 }
 
 live is_walking = play.stage == :walking
+live is_picking = play.stage == :picking
 
-live scene = match play.afternoon {
-  some(afternoon) => Scene {
-    start: afternoon.plan.start,
-    closed: afternoon.plan.closed,
-    route: afternoon.route,
-    narrowed: if @is_walking { [] } else { narrowed_lanes(afternoon) },
-  }
-  none => Scene { start: play.plan.start, closed: play.plan.closed }
+live marks = if play.afternoon is some(afternoon) {
+  narrowed: List<LaneId> = if @is_walking { [] } else { narrowed_lanes(afternoon) }
+  Marks { start: afternoon.plan.start, closed: afternoon.plan.closed, narrowed }
+} else if @is_picking {
+  Marks { start: outing.walk?.start(), picked: outing.walk?.route else [] }
+} else {
+  Marks { start: play.plan.start, closed: play.plan.closed }
 }
-
-live lanes_walked = if @is_walking { play.lanes_walked } else { F64(@scene.route.size) }
 
 pub view VillageMap() {
   <svg
@@ -39,28 +39,39 @@ pub view VillageMap() {
     aria-label="Map of {play.level.name}"
   >
     <Scenery level={play.level}/>
-    for id, lane in play.level.village.lanes key id {
-      <Brambles
-        level={play.level}
-        lane={id}
-        handfuls={play.findings.limits[id].fewest_handfuls(lane)}
-      />
-    }
     <Routes/>
+    <KnownBerries/>
     <Markers/>
-    <Tansy
-      at={point_along(play.level, @scene.start, @scene.route, @lanes_walked)}
-      is_walking={@is_walking}
-    />
+    <Walker/>
   </svg>
 }
 
 view Routes() {
-  if play.stage == :planning { <Footprints level={play.level} ways={play.ways}/> }
-  if play.afternoon is some(afternoon) and not @is_walking {
-    <PassedUp level={play.level} quickest={quickest_route(afternoon)} taken={afternoon.route}/>
+  if play.afternoon is some(afternoon) {
+    if not @is_walking {
+      <PassedUp level={play.level} quickest={quickest_route(afternoon)} taken={afternoon.route}/>
+    }
+    <Trail
+      level={play.level}
+      start={afternoon.plan.start}
+      route={afternoon.route}
+      lanes_walked={play.lanes_walked}
+    />
+  } else if play.stage == :planning {
+    <Footprints level={play.level} ways={play.ways}/>
+  } else {
+    <PickingTrail level={play.level} route={@marks.picked}/>
   }
-  <Trail level={play.level} start={@scene.start} route={@scene.route} lanes_walked={@lanes_walked}/>
+}
+
+view KnownBerries() {
+  for id, lane in play.level.village.lanes key id {
+    <Brambles
+      level={play.level}
+      lane={id}
+      handfuls={play.findings.limits[id].fewest_handfuls(lane)}
+    />
+  }
 }
 
 view Markers() {
@@ -70,18 +81,37 @@ view Markers() {
       id={id}
       limits={limits}
       percent_chance={play.findings.percent_chance(id)}
-      is_pressed={@scene.closed.has(id)}
-      is_closed={@scene.closed.has(id)}
-      is_narrowed={@scene.narrowed.has(id)}
-      on.press={play.choose_lane(id)}
+      is_pressed={@marks.closed.has(id) or @marks.picked.has(id)}
+      is_closed={@marks.closed.has(id)}
+      is_narrowed={@marks.narrowed.has(id)}
+      on.press={if @is_picking { outing.choose_lane(id) } else { play.choose_lane(id) }}
     />
   }
   for id in 0..play.level.places.size {
     <PlaceMarker
       level={play.level}
       id={id}
-      is_start={id == @scene.start}
-      on.press={play.choose_place(id)}
+      is_start={@marks.start == id}
+      on.press={if @is_picking { outing.choose_place(id) } else { play.choose_place(id) }}
     />
+  }
+}
+
+// That's Tansy in the afternoons, and the player's basket on picking day.
+view Walker() {
+  if play.afternoon is some(afternoon) {
+    <Tansy
+      at={point_along(play.level, afternoon.plan.start, afternoon.route, play.lanes_walked)}
+      is_walking={@is_walking}
+    />
+  } else if play.stage == :planning {
+    <Tansy at={doorstep_of(play.level, play.plan.start)} is_walking={false}/>
+  } else if outing.walk is some(walk) {
+    <g
+      class="carried"
+      transform="{doorstep_of(play.level, walk.end()).translation()} translate(-4 -18) scale(0.46)"
+    >
+      <BasketDrawing size={0} certain={0} possible={0}/>
+    </g>
   }
 }

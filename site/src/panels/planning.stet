@@ -1,7 +1,9 @@
 // Setting up an afternoon.
+import ../outing
 import ../plan { most_gates }
 import ../play
 import ../words
+import ./picking_day { GoPicking, KnowsEnough }
 
 pub view Planning() {
   <h2>"Afternoon {play.game.diary.size + 1} of {play.level.afternoons}"</h2>
@@ -18,11 +20,16 @@ pub view Planning() {
       <button class="link" on.click={play.open_all_gates()}>"Open all"</button>
     }
   </p>
-  <Forecast/>
+  if outing.knows_enough { <KnowsEnough/> } else { <Forecast/> }
   <div class="actions">
-    <button class="primary" disabled={not play.can_send} on.click={play.send_her_home()}>
+    <button
+      class.primary={not outing.knows_enough}
+      disabled={not play.can_send}
+      on.click={play.send_her_home()}
+    >
       "Send her home"
     </button>
+    <GoPicking/>
   </div>
 }
 

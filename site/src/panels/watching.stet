@@ -1,6 +1,8 @@
 // An afternoon as it happens, and as it's remembered.
+import ../outing
 import ../play
 import ../words
+import ./picking_day { GoPicking, KnowsEnough }
 
 pub view Walking() {
   <h2>"Afternoon {play.game.diary.size} of {play.level.afternoons}"</h2>
@@ -17,9 +19,13 @@ pub view LookingBack(day: Size) {
     <p>{words.reasoning(play.level, afternoon)}</p>
     <p class="muted">{words.progress(afternoon)}</p>
   </div>
+  if outing.knows_enough { <KnowsEnough/> }
   <div class="actions">
     if play.game.can_watch() {
-      <button class="primary" on.click={play.plan_next_afternoon()}>"Next afternoon"</button>
+      <button class.primary={not outing.knows_enough} on.click={play.plan_next_afternoon()}>
+        "Next afternoon"
+      </button>
     }
+    <GoPicking/>
   </div>
 }

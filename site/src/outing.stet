@@ -1,0 +1,58 @@
+// The picking walk, while the player is still drawing it.
+import ./picking { Walk, walks_home }
+import ./play
+import ./village { LaneId, PlaceId }
+import ./words
+
+pub var walk: Walk? = none
+
+pub live prospect = @walk.map(walk => walk.prospect(play.level, play.game.notebook))
+pub live is_home = @walk is some(walk) and walk.is_home(play.level.village)
+
+pub live all_walks = walks_home(play.level)
+pub live knows_enough = @all_walks.any(walk => walk.is_sure(play.level, play.game.notebook.hidings))
+
+pub fn choose_place(place: PlaceId) {
+  play.tell("")
+  so_far = @walk else {
+    @walk = Walk(place)
+    return
+  }
+
+  if play.level.village.lane_between(so_far.end(), place) is some(lane) {
+    choose_lane(lane)
+  } else if so_far.route.is_empty() {
+    @walk = Walk(place)
+  } else if place != so_far.end() {
+    play.tell(words.misstep(play.level, so_far, :not_from_here))
+  }
+}
+
+// Going back along the last lane takes that step back.
+pub fn choose_lane(lane: LaneId) {
+  play.tell("")
+  var changed = @walk else {
+    play.tell("Choose a place to start from first.")
+    return
+  }
+
+  if changed.route.last() == lane {
+    changed.step_back()
+  } else {
+    changed.step(play.level, lane) catch misstep {
+      play.tell(words.misstep(play.level, changed, misstep))
+    }
+  }
+
+  @walk = changed
+}
+
+pub fn step_back() {
+  play.tell("")
+  var changed = @walk else return
+  if changed.route.is_empty() { return clear() }
+  changed.step_back()
+  @walk = changed
+}
+
+pub fn clear() { @walk = none }
