@@ -9,6 +9,7 @@
   --trail: #c2267d;
   --gate: #e8583c;
   --rule: #e2d5b8;
+  --button: #efe3c6;
   --radius: 10px;
   --font-heading: "Iowan Old Style", "Palatino Linotype", Palatino, Georgia, "Liberation Serif", serif;
 }
@@ -53,6 +54,8 @@ aside { display: flex; flex-direction: column; gap: 12px; min-width: 0 }
 .limits { --row-background: var(--paper); border: 0; border-radius: 0; background: none }
 .limits :is(td, th) { height: auto; padding: 4px 6px; background: none }
 .actions { display: flex; flex-wrap: wrap; gap: 8px; margin-top: auto }
+.actions > button:not(.primary, .ghost) { background: var(--button) }
+.actions > button:not(.primary, :disabled):hover { background: var(--rule) }
 .today { display: flex; flex-direction: column; flex: none; gap: 8px; min-height: 236px; outline: none }
 
 /* Side by side, the map is as large as the window's height allows. */

@@ -1,5 +1,7 @@
+import widgets/dialog
 import widgets/tooltips
 import ./map/village_map { VillageMap }
+import ./panels/ending { Ending }
 import ./panels/notebook_sheet { NotebookSheet }
 import ./panels/watching { LookingBack, Walking }
 import ./panels/picking_day { PickingDay }
@@ -31,6 +33,7 @@ view Page() {
         <NotebookSheet/>
       </aside>
     </main>
+    <dialog.ConfirmDialog/>
     <tooltips.Tooltips/>
   </div>
 }
@@ -39,6 +42,7 @@ view Today() {
   match play.stage {
     :planning => <Planning/>
     :picking => <PickingDay/>
+    :finished => <Ending/>
     :walking => <Walking/>
     :looking_back(day) => <LookingBack day={day}/>
   }

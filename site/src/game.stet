@@ -31,6 +31,7 @@ pub type Game {
   pub readonly findings: Findings,
   pub readonly diary: List<Afternoon> = [],
   pub readonly picking: Picking? = none,
+  pub readonly was_helped: Bool = false,
   secret: Hiding,
 }
   claim @notebook.lane_count == @level.village.lanes.size
@@ -80,6 +81,9 @@ pub fn Game.watch(edit self, plan: Plan) {
   @diary.push(Afternoon { plan, route, before, after: @findings })
 }
 
+// Notes that the player has had Gran's advice.
+pub fn Game.take_help(edit self) { @was_helped = true }
+
 pub fn Game.pick(edit self, walk: Walk) {
   require @picking is none and walk.is_home(@level.village)
 
@@ -89,4 +93,9 @@ pub fn Game.pick(edit self, walk: Walk) {
     was_sure: walk.is_sure(@level, @notebook.hidings),
     secret: @secret,
   }
+}
+
+// What there is to know once the secret is out.
+pub fn Picking.revealed(self, village: Village) -> Findings {
+  findings_of(village, Notebook(@secret.size, [@secret]))
 }

@@ -1,4 +1,5 @@
 // The picking walk, while the player is still drawing it.
+import widgets/dialog
 import ./picking { Walk, walks_home }
 import ./play
 import ./village { LaneId, PlaceId }
@@ -11,6 +12,13 @@ pub live is_home = @walk is some(walk) and walk.is_home(play.level.village)
 
 pub live all_walks = walks_home(play.level)
 pub live knows_enough = @all_walks.any(walk => walk.is_sure(play.level, play.game.notebook.hidings))
+
+// After a basket that fell short, this is the shortest walk that would have filled it.
+pub live better_walk: Walk? = match play.game.picking {
+  some(picking) if picking.handfuls < play.level.basket =>
+    @all_walks.first_where(walk => walk.is_sure(play.level, [picking.secret]))
+  else => none
+}
 
 pub fn choose_place(place: PlaceId) {
   play.tell("")
@@ -56,3 +64,22 @@ pub fn step_back() {
 }
 
 pub fn clear() { @walk = none }
+
+pub action set_out() {
+  skip if running
+
+  chosen = copy (@walk else return)
+  if not chosen.is_sure(play.level, play.game.notebook.hidings) {
+    detail = "The notebook can't promise a full basket, and you only get one walk."
+    if not await dialog.confirm(
+      "Chance it?",
+      detail: detail,
+      accept: "Chance it",
+      decline: "Not yet",
+    ) {
+      return
+    }
+  }
+
+  play.pick(chosen)
+}

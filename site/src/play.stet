@@ -1,8 +1,10 @@
 // The page's state, and all that a player can do to it.
 import router
+import ./gran
 import ./forecast { forecast }
 import ./game { Afternoon, Findings, Game }
 import ./levels { Level, levels }
+import ./picking { Walk }
 import ./plan { Plan }
 import ./puzzle { deal, numbered }
 import ./village { LaneId, PlaceId }
@@ -10,7 +12,7 @@ import ./words
 
 const milliseconds_a_lane = 850.0
 
-pub type Stage = planning | walking | looking_back(day: Size) | picking
+pub type Stage = planning | walking | looking_back(day: Size) | picking | finished
 
 pub var game = first_game()
 pub var stage = Stage.planning
@@ -19,7 +21,7 @@ pub var plan = first_plan(@game.level)
 // How many lanes she has walked since she set off.
 var stride = 0.0
 
-// Why the last thing that the player tried didn't happen.
+// A word on the last thing that the player tried, such as why it didn't happen.
 pub var notice = ""
 
 pub live level = @game.level
@@ -45,7 +47,7 @@ pub live lanes_walked = if @stage == :walking {
 
 pub live findings: Findings = match @afternoon {
   some(shown) => if @stage == :walking { shown.before } else { shown.after }
-  none => @game.findings
+  none => @game.picking?.revealed(@level.village) else @game.findings
 }
 
 // The address may name a village and a puzzle, as in ?village=2&puzzle=301.
@@ -74,7 +76,7 @@ pub fn tell(message: Str) { @notice = message }
 
 // A change on the map starts from the plan that it shows. Returns false if there's none to change.
 fn resume_planning() -> Bool {
-  if @stage == :walking { return false }
+  if @stage == :walking or @game.picking is not none { return false }
   if not @game.can_watch() {
     @notice = "There are no afternoons left."
     return false
@@ -106,6 +108,17 @@ pub fn open_all_gates() {
   if resume_planning() { @plan.open_all_gates() }
 }
 
+pub fn ask_gran() {
+  if not resume_planning() { return }
+  @plan = gran.suggest(@level.village, @game.notebook) else {
+    @notice = "Gran can't think of anything that would tell you more."
+    return
+  }
+
+  @game.take_help()
+  @notice = "“Try it like this, dear,” says Gran."
+}
+
 pub fn send_her_home() {
   if not @can_send { return }
   @game.watch(@plan)
@@ -134,4 +147,11 @@ pub fn arrive() { look_back(@game.diary.size - 1) }
 
 pub fn look_back(day: Size) { enter(:looking_back(day)) }
 
-pub fn go_picking() { enter(:picking) }
+pub fn go_picking() {
+  enter(if @game.picking is none { :picking } else { :finished })
+}
+
+pub fn pick(walk: Walk) {
+  @game.pick(walk)
+  enter(:finished)
+}

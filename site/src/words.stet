@@ -1,6 +1,6 @@
 // The sentences that the page builds from the game.
 import ./detour { detour, narrowed_lanes, quickest_route }
-import ./game { Afternoon }
+import ./game { Afternoon, Game, Picking }
 import ./levels { Level }
 import ./picking { Misstep, Prospect, Walk }
 import ./plan { Refusal, most_gates }
@@ -70,4 +70,26 @@ pub fn prospect(level: Level, outlook: Prospect, hidings_left: Size) -> Text {
   if outlook.least >= level.basket { return "It's sure to fill the basket." }
   if outlook.fills == 0 { return "{gathers}." }
   "{gathers}, and is enough in {outlook.fills.with_commas()} of {hidings_left.with_commas()} hidings."
+}
+
+pub fn verdict(level: Level, picking: Picking) -> Str {
+  if picking.was_sure { return "Jam for tea!" }
+  if picking.handfuls >= level.basket { "A lucky basketful!" } else { "Tansy keeps her secret" }
+}
+
+pub fn haul(level: Level, picking: Picking) -> Text {
+  spare = picking.handfuls - level.basket
+  picked = "You picked {handfuls(picking.handfuls)}"
+  if spare < 0 { return "{picked}, and needed {level.basket}." }
+  if spare == 0 {
+    "{picked}, which just fills the basket."
+  } else {
+    "{picked}, and ate the {spare} that wouldn't fit."
+  }
+}
+
+pub fn pace(game: Game) -> Text {
+  watched = game.diary.size.with_noun("afternoon", "afternoons")
+  help = if game.was_helped { ", with Gran's help" } else { "" }
+  "You watched for {watched}{help}. Gran alone needs {game.puzzle.par}."
 }

@@ -42,9 +42,9 @@ pub view PickingTrail(level: Level, route: [LaneId]) {
   }
 }
 
-// The lanes of the quickest route that she didn't take.
-pub view PassedUp(level: Level, quickest: [LaneId], taken: [LaneId]) {
-  for id in quickest {
+// The lanes of another route, apart from those that were taken anyway.
+pub view PassedUp(level: Level, route: [LaneId], taken: [LaneId]) {
+  for id in route {
     if taken.has(id) { continue }
     <path class="passed-up" data-lane={level.lane_name(id)} d={curve(level, id).path()}/>
   }

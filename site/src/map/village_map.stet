@@ -22,13 +22,16 @@ data Marks {
 live is_walking = play.stage == :walking
 live is_picking = play.stage == :picking
 
+// The walk that was taken, or else the one that's being drawn.
+live walk = if play.game.picking is some(picking) { some(picking.walk) } else { outing.walk }
+
 live marks = if play.afternoon is some(afternoon) {
   narrowed: List<LaneId> = if @is_walking { [] } else { narrowed_lanes(afternoon) }
   Marks { start: afternoon.plan.start, closed: afternoon.plan.closed, narrowed }
-} else if @is_picking {
-  Marks { start: outing.walk?.start(), picked: outing.walk?.route else [] }
-} else {
+} else if play.stage == :planning {
   Marks { start: play.plan.start, closed: play.plan.closed }
+} else {
+  Marks { start: @walk?.start(), picked: @walk?.route else [] }
 }
 
 pub view VillageMap() {
@@ -49,7 +52,7 @@ pub view VillageMap() {
 view Routes() {
   if play.afternoon is some(afternoon) {
     if not @is_walking {
-      <PassedUp level={play.level} quickest={quickest_route(afternoon)} taken={afternoon.route}/>
+      <PassedUp level={play.level} route={quickest_route(afternoon)} taken={afternoon.route}/>
     }
     <Trail
       level={play.level}
@@ -61,16 +64,16 @@ view Routes() {
     <Footprints level={play.level} ways={play.ways}/>
   } else {
     <PickingTrail level={play.level} route={@marks.picked}/>
+    <PassedUp level={play.level} route={outing.better_walk?.route else []} taken={@marks.picked}/>
   }
 }
 
+// Once the secret is out, the berries show on the diary's old pages too.
 view KnownBerries() {
+  live known = play.game.picking?.revealed(play.level.village) else play.findings
+
   for id, lane in play.level.village.lanes key id {
-    <Brambles
-      level={play.level}
-      lane={id}
-      handfuls={play.findings.limits[id].fewest_handfuls(lane)}
-    />
+    <Brambles level={play.level} lane={id} handfuls={@known.limits[id].fewest_handfuls(lane)}/>
   }
 }
 
@@ -106,7 +109,7 @@ view Walker() {
     />
   } else if play.stage == :planning {
     <Tansy at={doorstep_of(play.level, play.plan.start)} is_walking={false}/>
-  } else if outing.walk is some(walk) {
+  } else if @walk is some(walk) {
     <g
       class="carried"
       transform="{doorstep_of(play.level, walk.end()).translation()} translate(-4 -18) scale(0.46)"

@@ -7,7 +7,7 @@ header, .notebook > :global([role=tablist]) { flex: none }
 
 .diary { margin: 0; padding: 0; list-style: none }
 .diary li { margin: 0; border-bottom: 1px solid var(--rule) }
-.entry { display: flex; align-items: center; gap: 10px; width: 100%; padding: 7px 6px; text-align: start; outline-offset: -2px }
+.entry { display: flex; align-items: center; justify-content: start; gap: 10px; width: 100%; padding: 7px 6px; text-align: start; outline-offset: -2px }
 .entry:hover, .entry[aria-pressed=true] { background: #f6e7ea }
 .day { flex: none; width: 26px; border-radius: 50%; background: var(--berry); color: var(--paper); font-weight: 700; line-height: 26px; text-align: center }
 .lines { display: grid; white-space: normal }

@@ -32,6 +32,9 @@ pub view PickingDay() {
     </div>
   }
   <div class="actions">
+    <button class="primary" disabled={not outing.is_home} on.click={outing.set_out()}>
+      "Set out"
+    </button>
     <button disabled={outing.walk is none} on.click={outing.step_back()}>"Step back"</button>
     if play.game.can_watch() {
       <button class="ghost" on.click={play.plan_next_afternoon()}>"Keep watching"</button>
@@ -45,10 +48,10 @@ pub view GoPicking() {
     class.primary={outing.knows_enough or not play.game.can_watch()}
     on.click={play.go_picking()}
   >
-    "Go picking"
+    if play.game.picking is none { "Go picking" } else { "Back to the basket" }
   </button>
 }
 
 pub view KnowsEnough() {
-  <p class="good-news">"You know enough! Some walk is sure to fill the basket."</p>
+  <p class="good-news">"You know enough to fill the basket!"</p>
 }

@@ -30,6 +30,15 @@ pub view Planning() {
       "Send her home"
     </button>
     <GoPicking/>
+    if not outing.knows_enough {
+      <button
+        class="ghost"
+        data-tip="She'll set up a good afternoon, but it costs you the third rosette."
+        on.click={play.ask_gran()}
+      >
+        "Ask Gran"
+      </button>
+    }
   </div>
 }
 

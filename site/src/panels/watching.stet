@@ -19,7 +19,7 @@ pub view LookingBack(day: Size) {
     <p>{words.reasoning(play.level, afternoon)}</p>
     <p class="muted">{words.progress(afternoon)}</p>
   </div>
-  if outing.knows_enough { <KnowsEnough/> }
+  if outing.knows_enough and play.game.picking is none { <KnowsEnough/> }
   <div class="actions">
     if play.game.can_watch() {
       <button class.primary={not outing.knows_enough} on.click={play.plan_next_afternoon()}>
