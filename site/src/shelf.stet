@@ -1,0 +1,100 @@
+// Games as they're kept in the browser. Only the player's moves are saved, and they're played again
+// through the rules, so a damaged save can't show anything false.
+import json { Json }
+import ./game { Game }
+import ./levels { Level, levels }
+import ./picking { Walk }
+import ./plan { Plan }
+import ./puzzle
+import ./village { LaneId, PlaceId }
+
+const games_kept_a_village = 10
+
+pub data SavedPlan { start: PlaceId, closed: List<LaneId> }
+pub data SavedWalk { start: PlaceId, route: List<LaneId> }
+
+pub data SavedGame {
+  village: Text,
+  puzzle: Size,
+  plans: List<SavedPlan> = [],
+  was_helped: Bool = false,
+  walk: SavedWalk? = none,
+}
+
+// The game that was played last comes first. `best` is the most rosettes won in each village.
+pub data Shelf { games: List<SavedGame> = [], best: Map<Text, Int> = Map() }
+
+pub SavedPlan is Json
+pub SavedWalk is Json
+pub SavedGame is Json
+pub Shelf is Json
+
+pub fn saved_form(game: Game) -> SavedGame {
+  SavedGame {
+    village: game.level.name,
+    puzzle: game.puzzle.number,
+    plans: game.diary.map(afternoon => SavedPlan {
+      start: afternoon.plan.start,
+      closed: afternoon.plan.closed,
+    }),
+    was_helped: game.was_helped,
+    walk: game.picking.map(picking => SavedWalk {
+      start: picking.walk.start(),
+      route: picking.walk.route,
+    }),
+  }
+}
+
+pub fn Shelf.put(edit self, saved: SavedGame, rosettes_won: Int) {
+  @games.retain(other => other.village != saved.village or other.puzzle != saved.puzzle)
+  @games.insert(0, saved)
+  if @games.count(other => other.village == saved.village) > games_kept_a_village {
+    _ = @games.remove(@games.find_last_where(other => other.village == saved.village) else never)
+  }
+
+  @best[saved.village] = max(@best.get(saved.village) else 0, rosettes_won)
+}
+
+pub fn Shelf.games_in(self, level: Level) -> List<SavedGame> {
+  @games.filter(saved => saved.village == level.name)
+}
+
+pub fn Shelf.find(self, level: Level, number: Size) -> SavedGame? {
+  @games_in(level).first_where(saved => saved.puzzle == number)
+}
+
+// It's none if the rules don't allow what was saved.
+pub fn restore(saved: SavedGame) -> Game? {
+  level = try levels.first_where(level => level.name == saved.village)
+  var game = Game(level, try puzzle.numbered(level, saved.puzzle))
+  for plan in saved.plans {
+    if not game.can_watch() { return none }
+    game.watch(try restore_plan(level, plan))
+  }
+
+  if saved.was_helped { game.take_help() }
+  if saved.walk is some(walk) { game.pick(try restore_walk(level, walk)) }
+  game
+}
+
+fn restore_plan(level: Level, saved: SavedPlan) -> Plan? {
+  if saved.start == level.village.home or not is_on_map(level, saved.start, saved.closed) {
+    return none
+  }
+
+  Plan(level.village, saved.start, saved.closed) catch _ { return none }
+}
+
+fn restore_walk(level: Level, saved: SavedWalk) -> Walk? {
+  if not is_on_map(level, saved.start, saved.route) { return none }
+  var walk = Walk(saved.start)
+  for lane in saved.route {
+    walk.step(level, lane) catch _ { return none }
+  }
+
+  if walk.is_home(level.village) { walk } else { none }
+}
+
+fn is_on_map(level: Level, place: PlaceId, lanes: [LaneId]) -> Bool {
+  place < level.places.size and lanes.all(lane => lane < level.village.lanes.size)
+}

@@ -1,0 +1,39 @@
+import ./dawdle { dawdle, lanes, place }
+
+const finished = SavedGame {
+  village: "Little Dawdle",
+  puzzle: 1,
+  plans: [SavedPlan { start: place("Barn"), closed: lanes(["Home–Oak"]) }],
+  was_helped: true,
+  walk: SavedWalk { start: place("Barn"), route: lanes(["Barn–Oak", "Home–Oak"]) },
+}
+
+test "a game comes back as it was saved" {
+  game = restore(finished) else panic("it wasn't restored")
+  expect saved_form(game) == finished and game.picking?.handfuls == 3
+}
+
+test "a save that breaks the rules is refused" {
+  shut_in = SavedPlan { start: 0, closed: lanes(["Home–Mill", "Home–Oak", "Home–Pond"]) }
+  expect restore(SavedGame { ..finished, plans: [shut_in] }) is none
+  expect restore(SavedGame { ..finished, plans: List.filled(8, finished.plans[0]) }) is none
+  expect restore(SavedGame { ..finished, walk: SavedWalk { start: 0, route: [0] } }) is none
+  expect restore(SavedGame { ..finished, village: "Nowhere" }) is none
+}
+
+test "no save can cause a panic" (plans: List<SavedPlan>, walk: SavedWalk?) {
+  saved = SavedGame { ..finished, plans, walk }
+  if restore(saved) is some(game) { expect saved_form(game) == saved }
+}
+
+test "a village keeps its ten latest games and its best result, and crowds out no other's" {
+  var shelf = Shelf {}
+  shelf.put(SavedGame { village: "Amblewick", puzzle: 0 }, 1)
+  for number in 0..12 {
+    shelf.put(SavedGame { ..finished, puzzle: number }, if number == 0 { 3 } else { 2 })
+  }
+
+  shelf.put(SavedGame { ..finished, puzzle: 5 }, 0)
+  expect shelf.games_in(dawdle).map(saved => saved.puzzle) == [5, 11, 10, 9, 8, 7, 6, 4, 3, 2]
+  expect shelf.games.size == 11 and shelf.best.get("Little Dawdle") == 3
+}
