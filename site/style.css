@@ -20,9 +20,6 @@ h1, h2, h3 { font-family: var(--font-heading); color: var(--berry); letter-spaci
 
 .page { max-width: 1560px; margin-inline: auto; padding: 12px 20px 20px; background: none; color: var(--ink) }
 
-.masthead { display: flex; flex-wrap: wrap; align-items: center; gap: 8px 20px; margin-bottom: 10px }
-.masthead h1 { font-size: 1.9rem; font-style: italic; margin-inline-end: auto }
-
 main { display: grid; gap: 16px }
 aside { display: flex; flex-direction: column; gap: 12px; min-width: 0 }
 
@@ -69,7 +66,6 @@ aside { display: flex; flex-direction: column; gap: 12px; min-width: 0 }
 
 @media (width < 600px) {
   .page { padding: 10px 8px 20px }
-  .masthead h1 { font-size: 1.45rem }
 }
 
 @media (prefers-reduced-motion: reduce) {

@@ -1,7 +1,9 @@
 import widgets/dialog
+import widgets/toasts
 import widgets/tooltips
 import ./map/village_map { VillageMap }
 import ./panels/ending { Ending }
+import ./panels/masthead { Masthead }
 import ./panels/notebook_sheet { NotebookSheet }
 import ./panels/watching { LookingBack, Walking }
 import ./panels/picking_day { PickingDay }
@@ -11,9 +13,7 @@ import ./words
 
 view Page() {
   <div class="page light">
-    <header class="masthead">
-      <h1>"The Long Way Home"</h1>
-    </header>
+    <Masthead/>
     <main>
       <div class="board">
         <p class="goal">
@@ -34,6 +34,7 @@ view Page() {
       </aside>
     </main>
     <dialog.ConfirmDialog/>
+    <toasts.ToastList/>
     <tooltips.Tooltips/>
   </div>
 }

@@ -81,5 +81,6 @@ pub action set_out() {
     }
   }
 
-  play.pick(chosen)
+  // Another tab may have moved the game on while the question was open.
+  if play.stage == :picking { play.pick(chosen) }
 }

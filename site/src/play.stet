@@ -1,12 +1,12 @@
 // The page's state, and all that a player can do to it.
-import router
 import ./gran
 import ./forecast { forecast }
 import ./game { Afternoon, Findings, Game }
-import ./levels { Level, levels }
+import ./levels { Level }
+import ./library
+import ./outing
 import ./picking { Walk }
 import ./plan { Plan }
-import ./puzzle { deal, numbered }
 import ./village { LaneId, PlaceId }
 import ./words
 
@@ -14,8 +14,8 @@ const milliseconds_a_lane = 850.0
 
 pub type Stage = planning | walking | looking_back(day: Size) | picking | finished
 
-pub var game = first_game()
-pub var stage = Stage.planning
+pub var game = library.first_game()
+pub var stage = first_stage(@game)
 pub var plan = first_plan(@game.level)
 
 // How many lanes she has walked since she set off.
@@ -50,17 +50,17 @@ pub live findings: Findings = match @afternoon {
   none => @game.picking?.revealed(@level.village) else @game.findings
 }
 
-// The address may name a village and a puzzle, as in ?village=2&puzzle=301.
-fn first_game() -> Game {
-  chosen = levels.get((number_in_address("village") else 1) - 1) else levels[0]
-  if number_in_address("puzzle") is some(number) and numbered(chosen, number) is some(linked) {
-    return Game(chosen, linked)
-  }
-
-  Game(chosen, deal(chosen, Random.below(1_000_000)))
+pub fn begin(take next: Game) {
+  @plan = first_plan(next.level)
+  enter(first_stage(next))
+  @game = next
+  outing.clear()
 }
 
-fn number_in_address(name: Str) -> Size? { Size.of(try (try router.query(name)).to_int()) }
+fn first_stage(opened: Game) -> Stage {
+  if opened.picking is not none { return :finished }
+  if opened.diary.is_empty() { :planning } else { :looking_back(opened.diary.size - 1) }
+}
 
 fn first_plan(level: Level) -> Plan {
   school = level.places.find_where(place => place.landmark == :school) else panic("no school")
@@ -116,12 +116,14 @@ pub fn ask_gran() {
   }
 
   @game.take_help()
+  library.keep(@game)
   @notice = "“Try it like this, dear,” says Gran."
 }
 
 pub fn send_her_home() {
   if not @can_send { return }
   @game.watch(@plan)
+  library.keep(@game)
   @stride = 0.0
   enter(:walking)
   if Window.matches_media("(prefers-reduced-motion: reduce)") { arrive() }
@@ -153,5 +155,6 @@ pub fn go_picking() {
 
 pub fn pick(walk: Walk) {
   @game.pick(walk)
+  library.keep(@game)
   enter(:finished)
 }

@@ -29,11 +29,12 @@ pub fn numbered(level: Level, number: Size) -> Puzzle? {
   Puzzle { number, par }
 }
 
-pub fn deal(level: Level, seed: Int) -> Puzzle {
+pub fn deal(level: Level, seed: Int, except: [Size] = []) -> Puzzle {
   var numbers = List.filled_by(all_hidings(level).size, number => number)
   var rng = random.new(seed)
   rng.shuffle(edit numbers)
   for number in numbers {
+    if except.has(number) { continue }
     if numbered(level, number) is some(puzzle) { return puzzle }
   }
 

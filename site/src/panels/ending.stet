@@ -1,5 +1,9 @@
 // How the picking went.
+import browser
 import icons { Icon }
+import widgets/toasts
+import ../levels { levels }
+import ../library
 import ../map/basket { Basket }
 import ../outing
 import ../play
@@ -31,4 +35,22 @@ pub view Ending() {
       </li>
     }
   </ul>
+  <div class="actions">
+    if levels.get(library.village_number) is some(next) and not @won.is_empty() {
+      <button class="primary" on.click={library.visit(next)}>"On to {next.name}"</button>
+    } else {
+      <button class="primary" on.click={library.deal_again()}>"Play again"</button>
+    }
+    <button on.click={await copy_link()}>"Challenge a friend"</button>
+  </div>
+}
+
+fn copy_link() {
+  folder = window.location.origin + window.location.pathname
+  link = "{folder}?village={library.village_number}&puzzle={play.game.puzzle.number}"
+  if await Clipboard.write(link) {
+    toasts.show("A link to this puzzle is copied.", kind: :success)
+  } else {
+    toasts.show("Send them this link: {link}", duration: 0s)
+  }
 }

@@ -1,0 +1,84 @@
+// Which game is open, and keeping each one for next time.
+import router
+import storage
+import widgets/dialog
+import ./game { Game }
+import ./levels { Level, levels }
+import ./play
+import ./puzzle
+import ./rosettes
+import ./shelf { Shelf, restore, saved_form }
+
+live slot = storage.slot("the-long-way-home", Shelf {}, on.outside_change: catch_up())
+
+pub live best_rosettes = @slot.value.best
+
+pub fn keep(game: Game) {
+  (saved, won) = (saved_form(game), rosettes.won(game).size)
+  @slot.change(it => it.put(saved, won))
+}
+
+// Another tab may have played on in this same puzzle.
+fn catch_up() {
+  saved = @slot.value.find(play.level, play.game.puzzle.number) else return
+  if saved != saved_form(play.game) and restore(saved) is some(game) { play.begin(game) }
+}
+
+// The address may name a village and a puzzle, as in ?village=2&puzzle=43.
+pub fn first_game() -> Game {
+  level = linked_level() else last_level()
+  linked_game(level) else latest_game(level)
+}
+
+fn linked_level() -> Level? { levels.get((try number_in_address("village")) - 1) }
+
+fn last_level() -> Level {
+  name = @slot.value.games.first()?.village else ""
+  levels.first_where(level => level.name == name) else levels[0]
+}
+
+fn linked_game(level: Level) -> Game? {
+  number = try number_in_address("puzzle")
+  if @slot.value.find(level, number) is some(saved) and restore(saved) is some(game) { return game }
+  Game(level, try puzzle.numbered(level, number))
+}
+
+fn number_in_address(name: Str) -> Size? { Size.of(try (try router.query(name)).to_int()) }
+
+fn latest_game(level: Level) -> Game {
+  if @slot.value.games_in(level).first() is some(saved) and restore(saved) is some(game) {
+    return game
+  }
+
+  fresh_game(level)
+}
+
+fn fresh_game(level: Level) -> Game {
+  recent = @slot.value.games_in(level).map(saved => saved.puzzle)
+  Game(level, puzzle.deal(level, Random.below(1_000_000_000), except: recent))
+}
+
+pub live village_number = 1 + (levels.find_where(level => level.name == play.level.name) else 0)
+
+fn switch_to(take game: Game) {
+  keep(game)
+  play.begin(game)
+  router.replace("?village={@village_number}&puzzle={play.game.puzzle.number}")
+}
+
+pub fn visit(level: Level) {
+  if level.name != play.level.name { switch_to(latest_game(level)) }
+}
+
+pub action deal_again() {
+  skip if running
+
+  if play.game.picking is none and not play.game.diary.is_empty() {
+    detail = "The berries will move, and you'll start a fresh notebook."
+    if not await dialog.confirm("Give up on this one?", detail: detail, accept: "Start afresh") {
+      return
+    }
+  }
+
+  switch_to(fresh_game(play.level))
+}

@@ -1,0 +1,32 @@
+// The title, and the choice of village.
+import icons { Icon }
+import ../levels { levels }
+import ../library
+import ../play
+
+pub view Masthead() {
+  <header>
+    <h1>"The Long Way Home"</h1>
+    <div class="segmented" role="group" aria-label="Village">
+      for level in levels key level.name {
+        best = library.best_rosettes.get(level.name) else 0
+        <button
+          aria-label={level.name}
+          aria-description="{best} of 3 rosettes won"
+          aria-pressed={level.name == play.level.name}
+          on.click={library.visit(level)}
+        >
+          {level.name}
+          <span class="best">
+            for rosette in 0..3 { <span class.earned={rosette < best}></span> }
+          </span>
+        </button>
+      }
+    </div>
+    <div class="tools">
+      <button class="ghost" aria-label="New puzzle" on.click={library.deal_again()}>
+        <Icon name={icons.shuffle}/><span class="wide-only">"New puzzle"</span>
+      </button>
+    </div>
+  </header>
+}
