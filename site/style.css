@@ -7,6 +7,7 @@
   --paper: #fffaec;
   --berry: #55215f;
   --trail: #c2267d;
+  --passed-up: #3566a8;
   --gate: #e8583c;
   --rule: #e2d5b8;
   --button: #efe3c6;
@@ -24,22 +25,15 @@ main { display: grid; gap: 16px }
 aside { display: flex; flex-direction: column; gap: 12px; min-width: 0 }
 
 .board { min-width: 0 }
-.goal { margin-bottom: 8px; font-size: .9375rem }
 
-.frame { position: relative; border-radius: 14px; overflow: hidden; box-shadow: 0 0 0 1.5px #8a9c68, 0 6px 18px #43342c2e }
+.frame { border-radius: 14px; overflow: hidden; box-shadow: 0 0 0 1.5px #8a9c68, 0 6px 18px #43342c2e }
 
-.notice {
-  position: absolute;
-  inset: 10px 10px auto;
-  width: fit-content;
-  margin-inline: auto;
-  padding: 6px 16px;
-  border-radius: 18px;
-  background: var(--ink);
-  color: var(--paper);
-  pointer-events: none;
-}
-.notice:empty { opacity: 0 }
+/* A notice takes the goal's place, so that it never covers the map. */
+.caption { display: grid; margin-bottom: 8px }
+.caption > p { grid-area: 1 / 1 }
+.goal { font-size: .9375rem }
+.notice { display: grid; place-items: center; padding-inline: 16px; border-radius: 12px; background: var(--ink); color: var(--paper); font-size: 1rem; text-align: center }
+.notice:empty { opacity: 0; pointer-events: none }
 
 .sheet { padding: 16px; border-radius: 14px; background: var(--paper); box-shadow: 0 0 0 1px var(--rule), 0 2px 8px #43342c14 }
 .sheet h2 { font-size: 1.35rem }
@@ -57,7 +51,7 @@ aside { display: flex; flex-direction: column; gap: 12px; min-width: 0 }
 
 /* Side by side, the map is as large as the window's height allows. */
 @media (width >= 960px) {
-  .page { width: min(100%, max(960px, (100dvh - 150px) * 900 / 690 + 456px)) }
+  .page { width: min(100%, max(960px, (100dvh - 128px) * 900 / 690 + 456px)) }
   main { grid-template-columns: 1fr 400px }
 
   /* The map sets the height, and the notebook scrolls within it. */
@@ -66,6 +60,7 @@ aside { display: flex; flex-direction: column; gap: 12px; min-width: 0 }
 
 @media (width < 600px) {
   .page { padding: 10px 8px 20px }
+  .goal { font-size: .8125rem }
 }
 
 @media (prefers-reduced-motion: reduce) {

@@ -16,20 +16,14 @@ view Page() {
     <Masthead/>
     <main>
       <div class="board">
-        <p class="goal">
-          "Tansy knows of " <b>"{play.level.patches.size} blackberry patches"</b>
-          ", of {words.listed(play.level.patches.map(patch => "{patch}"))} handfuls, and won't tell."
-          " Each handful makes a lane feel a minute shorter to her. Find "
-          <b>{words.handfuls(play.level.basket)}</b>
-          " to fill your basket."
-        </p>
-        <div class="frame">
-          <VillageMap/>
+        <div class="caption">
+          <Goal/>
           <p class="notice" role="status">{play.notice}</p>
         </div>
+        <div class="frame"><VillageMap/></div>
       </div>
       <aside>
-        <section class="sheet today" tabindex="-1"><Today/></section>
+        <section class="sheet today" tabindex="-1" aria-live="polite"><Today/></section>
         <NotebookSheet/>
       </aside>
     </main>
@@ -37,6 +31,17 @@ view Page() {
     <toasts.ToastList/>
     <tooltips.Tooltips/>
   </div>
+}
+
+view Goal() {
+  live patches = play.level.patches.map(patch => "{patch}")
+
+  <p class="goal">
+    "Tansy knows of " <b>"{@patches.size} blackberry patches"</b>
+    ", of {words.listed(@patches)} handfuls, and won't tell. But she takes the way that feels"
+    " shortest, and each handful takes a minute off. Find "
+    <b>{words.handfuls(play.level.basket)}</b> " to fill your basket."
+  </p>
 }
 
 view Today() {

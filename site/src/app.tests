@@ -1,4 +1,5 @@
-import test_tabs { BrowserTab, css, open_tab, role }
+import test_tabs { BrowserTab, css, open_tab }
+import ./playing { click_each }
 
 with test_tabs
 
@@ -8,8 +9,9 @@ test "the first screen has Little Dawdle, with Tansy at the School" {
   tab = open_tab("/")
   expect tab.count(css(".road")) == 3 and tab.count(css(".place")) == 7
   expect tab.texts(css(".setup span")) == ["From the School, with 0 of 3 gates closed"]
-  expect tab.texts(css(".minutes")) == ["5", "6", "5", "6", "4", "5", "6", "5", "6", "6", "4", "6"]
-  expect tab.count(css(".pip")) == 9 * 3 and tab.count(css(".pip.certain")) == 0
+  expect tab.texts(css(".map .minutes"))
+    == ["5", "6", "5", "6", "4", "5", "6", "5", "6", "6", "4", "6"]
+  expect tab.count(css(".map .pip")) == 9 * 3 and tab.count(css(".map .pip.certain")) == 0
 }
 
 test "a gate closes and opens again, by the pointer or the keys" {
@@ -56,4 +58,25 @@ test "the forecast shows each way that she might go" {
   tab.click("Oak–Pond")
   expect tab.has_text(css(".forecast"), "The notebook already knows")
   expect tab.count(css(".footprints")) == 1
+}
+
+test "the rules can be read at any time" {
+  tab = open_tab("/")
+  tab.click("How to play")
+  expect tab.is_visible("first in the alphabet")
+  tab.click("Got it")
+  expect not tab.is_visible("first in the alphabet")
+}
+
+test "the goal gives each village's patches and basket" {
+  tab = open_tab("/?village=3")
+  expect tab.has_text(css(".goal"), "4 blackberry patches, of 5, 4, 3 and 2 handfuls,")
+  expect tab.has_text(css(".goal"), "Find 11 handfuls")
+}
+
+test "the largest village fits a phone" {
+  tab = open_tab("/?village=3")
+  tab.resize(360, 740)
+  click_each(tab, ["Home–Inn", "Hives", "Lanes"])
+  expect closed_gates(tab) == 1 and not tab.overflows_horizontally(css("html"))
 }

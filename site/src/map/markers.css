@@ -17,7 +17,7 @@ text { text-anchor: middle; font-family: var(--font-sans); font-weight: 700; fil
 .gate path { fill: none; stroke-linecap: round }
 .outline { stroke: var(--ink); stroke-width: 7 }
 .bars { stroke: var(--gate); stroke-width: 4.2 }
-.closed .gate { opacity: 1; scale: 1 1 }
+.gate.shut { opacity: 1; scale: 1 1 }
 
 .green { fill: #f6e9c6; stroke: #5d8a4c; stroke-width: 3; transition: fill .15s }
 .nameplate { fill: var(--paper); stroke: var(--ink); stroke-width: 1.2 }

@@ -36,9 +36,8 @@ pub view LaneMarker(
         on.keydown.space.prevent={on.press()}
       >
         if is_narrowed { <circle class="narrowed" cy="6" r="30"/> }
-        <Gate/>
-        <circle class="milestone" r="14"/>
-        <text class="minutes" y="6">{@lane.minutes}</text>
+        <Gate is_closed={is_closed}/>
+        <Milestone minutes={@lane.minutes}/>
         if @most > 0 {
           <Pips fewest={@fewest} most={@most} percent_chance={percent_chance}/>
         }
@@ -47,10 +46,15 @@ pub view LaneMarker(
   </g>
 }
 
-view Gate() {
+pub view Milestone(minutes: Int) {
+  <circle class="milestone" r="14"/>
+  <text class="minutes" y="6">{minutes}</text>
+}
+
+pub view Gate(is_closed: Bool) {
   for side in [-1, 1] {
     <g transform="scale({side} 1) translate(-33 0)">
-      <g class="gate">
+      <g class="gate" class.shut={is_closed}>
         <path class="outline" d="M 0 -10 h 33 M 0 0 h 33 M 0 10 h 33 M 0 -15 v 30 M 0 10 l 26 -20"/>
         <path class="bars" d="M 0 -10 h 33 M 0 0 h 33 M 0 10 h 33 M 0 -15 v 30 M 0 10 l 26 -20"/>
       </g>
@@ -62,7 +66,7 @@ const pip_spacing = 11
 
 // A full pip is a handful that's certainly there, and a hollow one is a handful that may be.
 // The board blushes as berries get likelier.
-view Pips(fewest: Int, most: Int, percent_chance: Int) {
+pub view Pips(fewest: Int, most: Int, percent_chance: Int) {
   live left = -F64(most * pip_spacing) / 2.0
 
   <rect

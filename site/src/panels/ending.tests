@@ -60,7 +60,7 @@ test "a basket that falls short shows the berries, and a walk that would have do
   ]
   expect tab.count(css(".won")) == 0 and draws(tab, "passed-up", ["Barn–School"])
   expect pips(tab, "Barn–Oak") == (3, 3) and pips(tab, "Barn–School") == (2, 2)
-  expect tab.count(css(".pip")) == 5
+  expect tab.count(css(".map .pip")) == 5
 }
 
 test "a finished game can be read, but not changed" {

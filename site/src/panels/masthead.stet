@@ -3,8 +3,11 @@ import icons { Icon }
 import ../levels { levels }
 import ../library
 import ../play
+import ./help { Help }
 
 pub view Masthead() {
+  var shows_help = false
+
   <header>
     <h1>"The Long Way Home"</h1>
     <div class="segmented" role="group" aria-label="Village">
@@ -27,6 +30,10 @@ pub view Masthead() {
       <button class="ghost" aria-label="New puzzle" on.click={library.deal_again()}>
         <Icon name={icons.shuffle}/><span class="wide-only">"New puzzle"</span>
       </button>
+      <button class="ghost" aria-label="How to play" on.click={@shows_help = true}>
+        <Icon name={icons.circle_help}/><span class="wide-only">"How to play"</span>
+      </button>
     </div>
   </header>
+  if @shows_help { <Help on.close={@shows_help = false}/> }
 }

@@ -3,6 +3,7 @@ import widgets/tabs
 import ../game { Afternoon }
 import ../play
 import ../words
+import ./help { Key }
 import ./lane_table { LaneTable }
 
 table Part | label: Str {
@@ -45,10 +46,11 @@ pub view NotebookSheet() {
 view Diary() {
   if play.days_written == 0 {
     <p class="blank">
-      "Nothing yet. A "
+      "A "
       <i>"hiding"</i>
       " is one way that the patches could lie. After each walk, the notebook crosses out every hiding that would have sent her another way."
     </p>
+    <Key/>
   }
   <ol class="diary">
     for day in reverse 0..play.days_written {

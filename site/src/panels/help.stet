@@ -1,0 +1,67 @@
+// How to play, and how to read the map.
+import widgets/dialog
+import ../map/markers { Gate, Milestone, Pips }
+import ../plan { most_gates }
+
+pub view Help(on.close) {
+  <dialog.Dialog class="light help" aria-label="How to play" on.close={on.close()}>
+    <h2 tabindex="-1" autofocus>"How to play"</h2>
+    <p>
+      "Tansy knows where all the blackberries grow, and refuses to tell. But she always walks home by the way that "
+      <i>"feels"</i>
+      " shortest, and each handful on a lane makes it feel a minute shorter."
+    </p>
+    <ol>
+      <li>
+        <b>"Set up an afternoon."</b>
+        " Press a place to start her there, and close the gates on up to {most_gates} lanes. You can't cut any place off from home."
+      </li>
+      <li>
+        <b>"Watch her go."</b>
+        " If she takes 15 minutes when she could have taken 12, there are at least 3 handfuls on her way. The notebook works out all that follows."
+      </li>
+      <li>
+        <b>"Go picking."</b>
+        " You get one walk, and it has to end at home in time. Fill the basket to win."
+      </li>
+    </ol>
+    <p>
+      "Each patch has a hedged lane to itself, and no lane feels shorter than a minute. If two ways feel the same, then where they part she heads for the place that's "
+      <b>"first in the alphabet"</b>
+      "."
+    </p>
+    <p>
+      "A full basket wins a rosette. There's a second if the notebook was sure of it, and a third if you also took no more afternoons than Gran would, without asking her. Every puzzle can be won without guessing."
+    </p>
+    <Key/>
+    <footer><button class="primary" on.click={on.close()}>"Got it"</button></footer>
+  </dialog.Dialog>
+}
+
+pub view Key() {
+  <ul class="key" aria-label="Key to the map">
+    <Row words="This lane takes 6 minutes, and has from 1 to 3 handfuls. A deeper pink means that berries are likelier.">
+      <g transform="translate(0 -7)">
+        <Milestone minutes={6}/><Pips fewest={1} most={3} percent_chance={100}/>
+      </g>
+    </Row>
+    <Row words="A road has no hedges, and so no berries. It makes a good yardstick.">
+      <path d="M -32 0 h 64" stroke="#a59d90" stroke-width="20"/>
+      <path d="M -32 0 h 64" stroke="#d3cdc1" stroke-width="16"/>
+      <path d="M -28 0 h 60" stroke="#f6f2e8" stroke-width="1.8" stroke-dasharray="7 10"/>
+    </Row>
+    <Row words="Press a lane to close its gate, and again to open it.">
+      <Gate is_closed={true}/>
+    </Row>
+    <Row words="She might come this way.">
+      <path class="line" d="M -26 0 h 54" stroke-width="7" stroke-dasharray="0 13"/>
+    </Row>
+    <Row words="She passed up this way, which would have been her choice with no berries.">
+      <path class="line passed" d="M -26 0 h 54" stroke-width="4.5" stroke-dasharray="9 10"/>
+    </Row>
+  </ul>
+}
+
+view Row(words: Str, children: view()) {
+  <li><svg viewBox="-38 -23 76 46" aria-hidden="true">children()</svg>{words}</li>
+}
