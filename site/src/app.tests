@@ -80,3 +80,10 @@ test "the largest village fits a phone" {
   click_each(tab, ["Home–Inn", "Hives", "Lanes"])
   expect closed_gates(tab) == 1 and not tab.overflows_horizontally(css("html"))
 }
+
+test "no presses or reloads make the page panic" {
+  set_time_limit(120s)
+  tab = open_tab("/")
+  tab.set_frame_rate(4)
+  tab.run_random_steps(150)
+}

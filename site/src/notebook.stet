@@ -43,14 +43,18 @@ pub fn Notebook.limits(self) -> List<Limits> {
   require not @hidings.is_empty()
   claim every hiding in @hidings { are_within(hiding, result) }
 
+  // They're no wider than they have to be.
+  claim every lane in 0..@lane_count {
+    (any hiding in @hidings { hiding[lane] == result[lane].low })
+      and (any hiding in @hidings { hiding[lane] == result[lane].high })
+  }
+
   List.filled_by(@lane_count, lane => @limits_of(lane))
 }
 
 fn Notebook.limits_of(self, lane: LaneId) -> Limits {
   require not @hidings.is_empty() and lane < @lane_count
   claim every hiding in @hidings { result.low <= hiding[lane] <= result.high }
-
-  // They're no wider than they have to be.
   claim any hiding in @hidings { hiding[lane] == result.low }
   claim any hiding in @hidings { hiding[lane] == result.high }
 

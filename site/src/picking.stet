@@ -37,6 +37,7 @@ pub fn Walk.misstep(self, level: Level, id: LaneId) -> Misstep? {
 
 pub fn Walk.step(edit self, level: Level, lane: LaneId) {
   claim if fails { identical(self, old self) } else { @route == old @route + [lane] }
+  claim if succeeds { @minutes(level.village) <= level.picking_minutes }
 
   if @misstep(level, lane) is some(misstep) { fail misstep }
   next = level.village.lanes[lane].other_end(@end())

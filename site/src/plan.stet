@@ -54,7 +54,8 @@ pub fn Plan.move_start(edit self, place: PlaceId) {
 
 // Opens the lane's gate if it's closed, and otherwise closes it. A refusal changes nothing.
 pub fn Plan.swing_gate(edit self, lane: LaneId) {
-  claim if fails { identical(self, old self) }
+  claim if fails { identical(self, old self) } else { @closed.has(lane) != (old @closed).has(lane) }
+  claim @village == old @village and @start == old @start
 
   closed = if @closed.has(lane) { @closed.filter(other => other != lane) } else { @closed + [lane] }
   self = Plan(@village, @start, closed)

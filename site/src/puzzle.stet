@@ -30,7 +30,7 @@ pub fn numbered(level: Level, number: Size) -> Puzzle? {
 }
 
 pub fn deal(level: Level, seed: Int, except: [Size] = []) -> Puzzle {
-  var numbers = List.filled_by(all_hidings(level).size, number => number)
+  var numbers = List.filled_by(all_hidings(level).size, number => Size(number))
   var rng = random.new(seed)
   rng.shuffle(edit numbers)
   for number in numbers {

@@ -22,7 +22,7 @@ pub view LaneMarker(
   live berries = if @most == 0 { "no berries" } else { "{words.span(@fewest, @most)} handfuls" }
 
   // The signpost is the button, but a press anywhere along the lane counts.
-  <g class="lane" class.closed={is_closed} on.click={on.press()}>
+  <g class="lane" role="presentation" class.closed={is_closed} on.click={on.press()}>
     <path class="reach" d={curve(level, id).path()}/>
     <g transform={curve(level, id).at(0.5).translation()}>
       <g

@@ -1,4 +1,4 @@
-import test_tabs { css, open_tab, wait }
+import test_tabs { css, open_blank_tab, open_tab, wait }
 import ../playing { barn_puzzle, draws, pips, send_from }
 
 with test_tabs
@@ -81,4 +81,32 @@ test "an old page shows its own day, and a change there starts from its plan" {
   tab.click("Home–Pond")
   expect tab.is_visible("Afternoon 3 of 7") and pips(tab, "Pond–School") == (0, 0)
   expect tab.texts(css(".setup span")) == ["From the Church, with 2 of 3 gates closed"]
+}
+
+test "when the afternoons run out, all that's left is to go picking" {
+  tab = open_blank_tab()
+  plan = `{"start":6,"closed":[]}`
+  plans = List.filled(6, plan).join(",")
+  tab.store(
+    :local,
+    "the-long-way-home",
+    `{"games":[{"village":"Little Dawdle","puzzle":1,"plans":[` + plans + "]}]}",
+  )
+  tab.visit("/")
+  tab.click("Next afternoon")
+  expect tab.is_visible("Afternoon 7 of 7")
+  send_from(tab, "Barn", ["Home–Oak"])
+  tab.click("Mill")
+  expect tab.texts(css(".notice")) == ["There are no afternoons left."]
+  expect tab.texts(css(".today button")) == ["Go picking"]
+  tab.click("Go picking")
+  expect tab.texts(css(".today button")) == ["Set out", "Step back"]
+}
+
+// The School is at (125, 175), and Home at (775, 500). She stands a little to their left.
+test "she's drawn at her start, and then at home" {
+  tab = open_tab(barn_puzzle)
+  expect tab.attribute(css(".tansy"), "transform") == "translate(84.0 191.0) scale(1.15)"
+  send_from(tab, "School", [])
+  expect tab.attribute(css(".tansy"), "transform") == "translate(734.0 516.0) scale(1.15)"
 }
