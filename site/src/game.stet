@@ -1,4 +1,4 @@
-// One season in one village. This is the only file that can see where the berries are.
+// One game in one village. It keeps where the berries are to itself, until the picking.
 import ./choice { is_her_choice }
 import ./hidings { Hiding, all_hidings }
 import ./levels { Level }

@@ -66,10 +66,10 @@ pub fn misstep(level: Level, walk: Walk, reason: Misstep) -> Text {
 }
 
 pub fn prospect(level: Level, outlook: Prospect, hidings_left: Size) -> Text {
-  gathers = "It gathers {span(outlook.least, outlook.most)} of the {level.basket} handfuls you need"
   if outlook.least >= level.basket { return "It's sure to fill the basket." }
-  if outlook.fills == 0 { return "{gathers}." }
-  "{gathers}, and is enough in {outlook.fills.with_commas()} of {hidings_left.with_commas()} hidings."
+  gathers = "It gathers {span(outlook.least, outlook.most)} handfuls, and you need {level.basket}."
+  if outlook.fills == 0 { return gathers }
+  "{gathers} It gets them in {outlook.fills.with_commas()} of {hidings_left.with_commas()} hidings."
 }
 
 pub fn verdict(level: Level, picking: Picking) -> Str {

@@ -14,7 +14,7 @@ test "a walk is drawn by places or lanes, and says what it may gather" {
   expect draws(tab, "picking", ["Barn–School", "Barn–Oak", "Home–Oak"])
   expect tab.texts(css(".report p")) == [
     "15 of 22 minutes",
-    "It gathers 3–5 of the 5 handfuls you need, and is enough in 6 of 20 hidings.",
+    "It gathers 3–5 handfuls, and you need 5. It gets them in 6 of 20 hidings.",
   ]
   expect tab.count(css(".basket .picked")) == 3 and tab.count(css(".basket .possible")) == 2
 }

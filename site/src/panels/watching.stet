@@ -4,9 +4,28 @@ import ../play
 import ../words
 import ./picking_day { GoPicking, KnowsEnough }
 
+// These go by the day and not by her route, so they give nothing away.
+const remarks: List<Text> = [
+  "Blackberries? What blackberries?",
+  "I just like the view from this way.",
+  "That's not juice. That's ink.",
+  "Somebody keeps shutting these gates.",
+  "I'm not hungry, thank you. I don't know why.",
+  "What are you writing in that notebook?",
+  "It isn't the long way if it doesn't feel long.",
+  "I got these scratches from a cat.",
+  "My tongue has always been this color.",
+  "You'll never guess, you know.",
+  "There aren't any left. Probably.",
+  "I might tell you next year.",
+]
+
 pub view Walking() {
+  live remark = remarks[play.days_written % remarks.size]
+
   <h2>"Afternoon {play.game.diary.size} of {play.level.afternoons}"</h2>
-  <p>"Off she goes…"</p>
+  <p class="remark">"“{@remark}”"</p>
+  <p class="muted">"says Tansy, and off she goes."</p>
   <div class="actions"><button autofocus on.click={play.arrive()}>"Skip to the end"</button></div>
 }
 
