@@ -5,9 +5,9 @@ import ./map/village_map { VillageMap }
 import ./panels/ending { Ending }
 import ./panels/masthead { Masthead }
 import ./panels/notebook_sheet { NotebookSheet }
-import ./panels/watching { LookingBack, Walking }
 import ./panels/picking_day { PickingDay }
 import ./panels/planning { Planning }
+import ./panels/watching { LookingBack, Walking }
 import ./play
 import ./words
 

@@ -2,12 +2,12 @@
 import router
 import storage
 import widgets/dialog
-import ./game { Game }
-import ./levels { Level, levels }
 import ./play
-import ./puzzle
-import ./rosettes
-import ./shelf { Shelf, restore, saved_form }
+import ./rules/game { Game }
+import ./rules/levels { Level, levels }
+import ./rules/puzzle
+import ./rules/rosettes
+import ./rules/shelf { Shelf, restore, saved_form }
 
 live slot = storage.slot("the-long-way-home", Shelf {}, on.outside_change: catch_up())
 

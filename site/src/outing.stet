@@ -1,8 +1,8 @@
 // The picking walk, while the player is still drawing it.
 import widgets/dialog
-import ./picking { Walk, walks_home }
 import ./play
-import ./village { LaneId, PlaceId }
+import ./rules/picking { Walk, walks_home }
+import ./rules/village { LaneId, PlaceId }
 import ./words
 
 pub var walk: Walk? = none

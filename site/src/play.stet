@@ -1,13 +1,13 @@
 // The page's state, and all that a player can do to it.
-import ./gran
-import ./forecast { forecast }
-import ./game { Afternoon, Findings, Game }
-import ./levels { Level }
 import ./library
 import ./outing
-import ./picking { Walk }
-import ./plan { Plan }
-import ./village { LaneId, PlaceId }
+import ./rules/forecast { forecast }
+import ./rules/game { Afternoon, Findings, Game }
+import ./rules/gran
+import ./rules/levels { Level }
+import ./rules/picking { Walk }
+import ./rules/plan { Plan }
+import ./rules/village { LaneId, PlaceId }
 import ./words
 
 const milliseconds_a_lane = 850.0

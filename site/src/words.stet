@@ -1,10 +1,10 @@
 // The sentences that the page builds from the game.
-import ./detour { detour, narrowed_lanes, quickest_route }
-import ./game { Afternoon, Game, Picking }
-import ./levels { Level }
-import ./picking { Misstep, Prospect, Walk }
-import ./plan { Refusal, most_gates }
-import ./village { LaneId, PlaceId }
+import ./rules/detour { detour, narrowed_lanes, quickest_route }
+import ./rules/game { Afternoon, Game, Picking }
+import ./rules/levels { Level }
+import ./rules/picking { Misstep, Prospect, Walk }
+import ./rules/plan { Refusal, most_gates }
+import ./rules/village { LaneId, PlaceId }
 
 pub fn handfuls(count: Int) -> Text { count.with_noun("handful", "handfuls") }
 

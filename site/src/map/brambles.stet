@@ -1,6 +1,6 @@
 // Blackberries, which show in a lane's hedges once they're known to be there.
-import ../levels { Level }
-import ../village { LaneId }
+import ../rules/levels { Level }
+import ../rules/village { LaneId }
 import ./geometry { curve }
 
 // How far along the lane each handful hangs, and how far to the side. They keep clear of the sign.

@@ -1,7 +1,7 @@
 // Works out the scenery from the lanes: a field in each gap between them, and woods outside.
 import random
-import ../levels { Level }
-import ../village { LaneId, PlaceId }
+import ../rules/levels { Level }
+import ../rules/village { LaneId, PlaceId }
 import ./geometry { Point, curve, curve_from, height, position, width }
 
 pub data Field { outline: Text, corners: List<Point> }

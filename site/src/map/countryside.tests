@@ -1,4 +1,4 @@
-import ../levels { levels }
+import ../rules/levels { levels }
 
 // By Euler's formula, this holds only if no two lanes cross.
 test "there's a field for each loop of lanes" {

@@ -1,6 +1,6 @@
 // Where things are on the map, in the units of its SVG.
-import ../levels { Level }
-import ../village { LaneId, PlaceId }
+import ../rules/levels { Level }
+import ../rules/village { LaneId, PlaceId }
 
 pub const width = 900.0
 pub const height = 690.0

@@ -1,5 +1,5 @@
 // A small drawing of each place. It stands on the origin, and is about 60 units each way.
-import ../levels { Landmark }
+import ../rules/levels { Landmark }
 
 pub view Drawing(landmark: Landmark) {
   <g class="landmark">

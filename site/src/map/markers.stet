@@ -1,7 +1,7 @@
 // What can be pressed on the map: a signpost with a gate on each lane, and each place.
-import ../levels { Landmark, Level }
-import ../notebook { Limits }
-import ../village { LaneId, PlaceId }
+import ../rules/levels { Landmark, Level }
+import ../rules/notebook { Limits }
+import ../rules/village { LaneId, PlaceId }
 import ../words
 import ./geometry { curve, position }
 import ./landmarks

@@ -1,5 +1,5 @@
 // All of the map that stays the same through a game.
-import ../levels { Level }
+import ../rules/levels { Level }
 import ./countryside { fields, trees }
 import ./geometry { Point, curve, height, width }
 

@@ -1,7 +1,7 @@
 // Routes that are drawn along the lanes.
-import ../forecast { Way }
-import ../levels { Level }
-import ../village { LaneId, PlaceId }
+import ../rules/forecast { Way }
+import ../rules/levels { Level }
+import ../rules/village { LaneId, PlaceId }
 import ./geometry { curve, curve_from }
 
 // Dots mark each lane that she might take, and are larger where that's likelier.

@@ -1,8 +1,8 @@
 // The map, with whatever the game has to show on it.
-import ../detour { narrowed_lanes, quickest_route }
 import ../outing
 import ../play
-import ../village { LaneId, PlaceId, Route }
+import ../rules/detour { narrowed_lanes, quickest_route }
+import ../rules/village { LaneId, PlaceId, Route }
 import ./basket { BasketDrawing }
 import ./brambles { Brambles }
 import ./geometry { doorstep_of, height, point_along, width }

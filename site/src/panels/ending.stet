@@ -2,12 +2,12 @@
 import browser
 import icons { Icon }
 import widgets/toasts
-import ../levels { levels }
 import ../library
 import ../map/basket { Basket }
 import ../outing
 import ../play
-import ../rosettes { Rosette }
+import ../rules/levels { levels }
+import ../rules/rosettes { Rosette }
 import ../words
 
 pub view Ending() {

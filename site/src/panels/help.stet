@@ -1,7 +1,7 @@
 // How to play, and how to read the map.
 import widgets/dialog
 import ../map/markers { Gate, Milestone, Pips }
-import ../plan { most_gates }
+import ../rules/plan { most_gates }
 
 pub view Help(on.close) {
   <dialog.Dialog class="light help" aria-label="How to play" on.close={on.close()}>

@@ -1,10 +1,10 @@
 // The notebook's limits for each hedged lane.
 import fields
 import extra/data_table
-import ../game { Findings }
-import ../levels { Level }
 import ../play
-import ../village { LaneId }
+import ../rules/game { Findings }
+import ../rules/levels { Level }
+import ../rules/village { LaneId }
 import ../words
 
 data LaneRow { name: Text, minutes: Int, low: Int, high: Int, fewest: Int, most: Int, chance: Int }

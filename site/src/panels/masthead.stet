@@ -1,8 +1,8 @@
 // The title, and the choice of village.
 import icons { Icon }
-import ../levels { levels }
 import ../library
 import ../play
+import ../rules/levels { levels }
 import ./help { Help }
 
 pub view Masthead() {

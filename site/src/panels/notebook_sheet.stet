@@ -1,7 +1,7 @@
 // The notebook: what's been seen, and what follows from it.
 import widgets/tabs
-import ../game { Afternoon }
 import ../play
+import ../rules/game { Afternoon }
 import ../words
 import ./help { Key }
 import ./lane_table { LaneTable }

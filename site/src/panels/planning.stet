@@ -1,7 +1,7 @@
 // Setting up an afternoon.
 import ../outing
-import ../plan { most_gates }
 import ../play
+import ../rules/plan { most_gates }
 import ../words
 import ./picking_day { GoPicking, KnowsEnough }
 
