@@ -105,7 +105,6 @@ proof fn beats(survey: Survey, start: PlaceId, route: [LaneId], other: [LaneId])
   is_no_shorter(survey, start, other)
   if route.size > 0 and other.size > 0 and leads_home(survey.village, survey.closed, start, other) {
     next = survey.village.lanes[other[0]].other_end(start)
-    is_no_shorter(survey, next, other[1..])
     if route[0] == other[0] { beats(survey, next, route[1..], other[1..]) }
   }
 }
