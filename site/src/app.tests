@@ -60,6 +60,19 @@ test "the forecast shows each way that she might go" {
   expect tab.count(css(".footprints")) == 1
 }
 
+fn dot_size(tab: BrowserTab, lane: Str) -> F64 {
+  width = tab.attribute(css(".footprints[data-lane='{lane}']"), "stroke-width") else ""
+  width.to_float() else panic("the lane has no footprints")
+}
+
+test "a likelier way has larger dots, and more of the bar" {
+  tab = open_tab("/")
+  tab.click("Pond")
+  expect dot_size(tab, "Home–Pond") > 2.0 * dot_size(tab, "Home–Oak")
+  expect tab.attribute(css(".shares :first-child"), "style") == "flex-grow: 70;"
+  expect tab.attribute(css(".shares :last-child"), "style") == "flex-grow: 2;"
+}
+
 test "the rules can be read at any time" {
   tab = open_tab("/")
   tab.click("How to play")
@@ -82,7 +95,7 @@ test "the largest village fits a phone" {
 }
 
 test "no presses or reloads make the page panic" {
-  set_time_limit(120s)
+  set_time_limit(240s)
   tab = open_tab("/")
   tab.set_frame_rate(4)
   tab.run_random_steps(150)

@@ -75,3 +75,11 @@ test "a link that makes no sense still opens a game" {
   tab = open_tab(each("/?village=0", "/?village=9&puzzle=x", "/?puzzle=72", "/?puzzle=-1"))
   expect tab.is_visible("Afternoon 1 of 7")
 }
+
+test "a reload doesn't hide that Gran was asked" {
+  tab = open_tab(barn_puzzle)
+  tab.click("Ask Gran")
+  tab.reload()
+  click_each(tab, ["Go picking", "Oak", "Home", "Set out", "Chance it"])
+  expect tab.has_text(css(".report"), "with Gran's help")
+}

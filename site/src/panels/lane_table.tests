@@ -34,3 +34,11 @@ test "berries that are certain fill their pips, and show in the hedges" {
   expect pips(tab, "Barn–Oak") == (3, 3) and pips(tab, "Barn–School") == (0, 2)
   expect tab.count(css(".handful")) == 3 and tab.count(css(".handful[data-lane='Barn–Oak']")) == 3
 }
+
+// Their chances are 45% and 10%.
+test "a lane's sign is a deeper pink when berries are likelier" {
+  tab = open_tab(barn_puzzle)
+  send_from(tab, "School", [])
+  expect tab.attribute(css("[aria-label='Barn–Oak'] .pip-board"), "fill") == "hsl(328 88% 85.5%)"
+  expect tab.attribute(css("[aria-label='Oak–Pond'] .pip-board"), "fill") == "hsl(328 88% 96%)"
+}

@@ -74,6 +74,7 @@ test "an old page shows its own day, and a change there starts from its plan" {
   tab = open_tab(barn_puzzle)
   send_from(tab, "Church", ["Barn–Pond"])
   send_from(tab, "School", [])
+  expect tab.texts(css(".entry .day")) == ["2", "1"]
   tab.click(css(".entry", showing: "Church → Pond → Home"))
   expect draws(tab, "trail", ["Church–Pond", "Home–Pond"])
   expect tab.attribute("Barn–Pond", "aria-pressed") == "true" and pips(tab, "Pond–School") == (0, 3)

@@ -19,6 +19,11 @@ test "doing as Gran says fills the basket for sure, with afternoons to spare" {
   expect not game.can_watch()
 }
 
+test "a recent puzzle isn't dealt again" {
+  first = deal(levels[0], 7)
+  expect deal(levels[0], 7) == first and deal(levels[0], 7, except: [first.number]) != first
+}
+
 test "there's no puzzle beyond the last hiding" { expect numbered(levels[0], 72) is none }
 
 test "a chance is rounded to the nearest percent, but never to a certainty" {
