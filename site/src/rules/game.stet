@@ -38,7 +38,7 @@ pub type Game {
 
   // The truth is never crossed out, and so the limits always include it.
   claim @notebook.hidings.has(@secret)
-  claim are_within(@secret, @findings.limits)
+  claim are_within(@secret, @findings.limits) and @findings.limits == @notebook.limits()
   claim every afternoon in @diary { is_true_record(afternoon, @secret) }
 
   // The notebook never promises a basket that turns out short.

@@ -54,6 +54,14 @@ pub fn Plan.move_start(edit self, place: PlaceId) {
 
 // Opens the lane's gate if it's closed, and otherwise closes it. A refusal changes nothing.
 pub fn Plan.swing_gate(edit self, lane: LaneId) {
+  spec before = old @closed
+  spec wanted = if before.has(lane) {
+    before.filter(other => other != lane)
+  } else {
+    before + [lane]
+  }
+
+  claim succeeds == (wanted.size <= most_gates and is_connected(old @village, wanted))
   claim if fails { identical(self, old self) } else { @closed.has(lane) != (old @closed).has(lane) }
   claim @village == old @village and @start == old @start
 
