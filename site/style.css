@@ -34,6 +34,7 @@ aside { display: flex; flex-direction: column; gap: 12px; min-width: 0 }
 .goal { font-size: .9375rem }
 .notice { display: grid; place-items: center; padding-inline: 16px; border-radius: 12px; background: var(--ink); color: var(--paper); font-size: 1rem; text-align: center }
 .notice:empty { opacity: 0; pointer-events: none }
+.goal:has(+ .notice:not(:empty)) { opacity: 0 }
 
 .sheet { padding: 16px; border-radius: 14px; background: var(--paper); box-shadow: 0 0 0 1px var(--rule), 0 2px 8px #43342c14 }
 .sheet h2 { font-size: 1.35rem }
