@@ -46,6 +46,20 @@ test "she can start anywhere but home" {
   expect tab.texts(css(".setup span")) == ["From the Mill, with 0 of 3 gates closed"]
 }
 
+test "moving her keeps the gates, and opening them all keeps her start" {
+  tab = open_tab("/")
+  click_each(tab, ["Barn–Oak", "Home–Pond", "Mill"])
+  expect tab.texts(css(".setup span")) == ["From the Mill, with 2 of 3 gates closed"]
+  tab.click("Open all")
+  expect tab.texts(css(".setup span")) == ["From the Mill, with 0 of 3 gates closed"]
+}
+
+test "a refusal names the place that would be cut off, and not the one where she is" {
+  tab = open_tab("/")
+  click_each(tab, ["Church–Mill", "Home–Mill", "Mill–Pond"])
+  expect tab.texts(css(".notice")) == ["That would cut the Mill off from home."]
+}
+
 test "the forecast shows each way that she might go" {
   tab = open_tab("/")
   tab.click("Pond")

@@ -1,5 +1,5 @@
 // What the player sets up each afternoon: where Tansy starts, and which gates are closed.
-import ./choice { has_way_home, is_her_choice }
+import ./choice { has_way_home, is_her_choice, leads_home }
 import ./routes { Survey }
 import ./village { LaneId, Minutes, PlaceId, Route, Village }
 
@@ -9,6 +9,10 @@ pub type Refusal = too_many_gates | cuts_off(PlaceId)
 
 pub spec fn is_connected(village: Village, closed: [LaneId]) -> Bool {
   every place in 0..village.place_count { has_way_home(village, closed, place) }
+}
+
+pub spec fn is_cut_off(village: Village, closed: [LaneId], place: PlaceId) -> Bool {
+  place < village.place_count and not has_way_home(village, closed, place)
 }
 
 // No place at all is cut off, so she can be moved anywhere without opening a gate.
@@ -28,6 +32,9 @@ pub fn Plan.new(village: Village, start: PlaceId, closed: [LaneId]) -> Plan {
     result.village == village and result.start == start and result.closed == closed
   }
 
+  claim if fails :too_many_gates { closed.size > most_gates }
+  claim if fails :cuts_off(place) { is_cut_off(village, closed, place) }
+
   if closed.size > most_gates { fail Refusal.too_many_gates }
   if cut_off_place(village, closed) is some(place) { fail Refusal.cuts_off(place) }
   Plan { village: copy village, start, closed }
@@ -35,7 +42,7 @@ pub fn Plan.new(village: Village, start: PlaceId, closed: [LaneId]) -> Plan {
 
 fn cut_off_place(village: Village, closed: [LaneId]) -> PlaceId? {
   claim (result is none) == is_connected(village, closed)
-  claim if result is some(place) { not has_way_home(village, closed, place) }
+  claim if result is some(place) { is_cut_off(village, closed, place) }
 
   minutes = village.minutes()
   survey = Survey(village, minutes, closed)
@@ -48,6 +55,7 @@ fn cut_off_place(village: Village, closed: [LaneId]) -> PlaceId? {
 
 pub fn Plan.move_start(edit self, place: PlaceId) {
   require place < @village.place_count
+  claim @start == place and @village == old @village and @closed == old @closed
 
   @start = place
 }
@@ -63,14 +71,26 @@ pub fn Plan.swing_gate(edit self, lane: LaneId) {
 
   claim succeeds == (wanted.size <= most_gates and is_connected(old @village, wanted))
   claim if fails { identical(self, old self) } else { @closed.has(lane) != (old @closed).has(lane) }
+  claim every other: LaneId { other == lane or @closed.has(other) == before.has(other) }
   claim @village == old @village and @start == old @start
 
+  // The reason that's given for a refusal is true.
+  claim if fails :too_many_gates { before.size == most_gates }
+  claim if fails :cuts_off(place) { is_cut_off(@village, wanted, place) }
+
+  // The player is never stuck with a gate that won't open.
+  claim if before.has(lane) { succeeds }
+
+  proof if before.has(lane) { stays_connected(@village, before, wanted) }
   closed = if @closed.has(lane) { @closed.filter(other => other != lane) } else { @closed + [lane] }
   self = Plan(@village, @start, closed)
 }
 
 pub fn Plan.open_all_gates(edit self) {
-  self = Plan(@village, @start, []) catch _ { panic("opening gates cuts nothing off") }
+  claim @closed.is_empty() and @village == old @village and @start == old @start
+
+  proof stays_connected(@village, @closed, [])
+  @closed.clear()
 }
 
 // The way that she'd walk if the lanes felt like this.
@@ -79,4 +99,33 @@ pub fn Plan.route(self, felt: [Minutes]) -> Route {
   claim is_her_choice(@village, felt, @closed, @start, result)
 
   Survey(@village, felt, @closed).route_from(@start) else never
+}
+
+// Opening gates cuts nothing off, since each old way home is still open.
+proof fn stays_connected(village: Village, closed: [LaneId], fewer: [LaneId]) {
+  require is_connected(village, closed) and every lane in fewer { closed.has(lane) }
+  claim is_connected(village, fewer)
+
+  prove every place in 0..village.place_count {
+    every route: Route {
+      if leads_home(village, closed, place, route) { leads_home(village, fewer, place, route) }
+    }
+  } by {
+    stays_open(village, closed, fewer, place, route)
+  }
+}
+
+proof fn stays_open(
+  village: Village,
+  closed: [LaneId],
+  fewer: [LaneId],
+  start: PlaceId,
+  route: [LaneId],
+) {
+  require leads_home(village, closed, start, route) and every lane in fewer { closed.has(lane) }
+  claim leads_home(village, fewer, start, route)
+
+  if route.first() is some(lane) {
+    stays_open(village, closed, fewer, village.lanes[lane].other_end(start), route[1..])
+  }
 }
