@@ -2,6 +2,7 @@
 import ./hidings { handfuls_on }
 import ./levels { Level }
 import ./notebook { Notebook }
+import ./picking_rules { always_fills, handfuls_along, joins, joins_in_order, minutes_along }
 import ./village { LaneId, Minutes, PlaceId, Route, Village, length_of }
 
 pub type Misstep = not_from_here | walked_already | too_far
@@ -15,13 +16,27 @@ pub type Walk { pub readonly places: List<PlaceId>, pub readonly route: Route }
     every earlier in 0..later { @route[earlier] != @route[later] }
   }
 
-pub fn Walk.new(start: PlaceId) -> Walk { Walk { places: [start], route: [] } }
+// The walk keeps to this level's lanes and time, though it may not be home yet.
+pub spec fn is_allowed(level: Level, walk: Walk) -> Bool {
+  joins_in_order(level.village, walk.places, walk.route)
+    and minutes_along(level.village, walk.route) <= level.picking_minutes
+}
+
+pub fn Walk.new(start: PlaceId) -> Walk {
+  claim result.places == [start] and result.route.is_empty()
+
+  Walk { places: [start], route: [] }
+}
 
 pub fn Walk.start(self) -> PlaceId { @places[0] }
 
 pub fn Walk.end(self) -> PlaceId { @places[@route.size] }
 
-pub fn Walk.minutes(self, village: Village) -> Int { length_of(@route, village.minutes()) }
+pub fn Walk.minutes(self, village: Village) -> Int {
+  claim result == minutes_along(village, @route)
+
+  length_of(@route, village.minutes())
+}
 
 pub fn Walk.is_home(self, village: Village) -> Bool {
   not @route.is_empty() and @end() == village.home
@@ -38,6 +53,18 @@ pub fn Walk.misstep(self, level: Level, id: LaneId) -> Misstep? {
 pub fn Walk.step(edit self, level: Level, lane: LaneId) {
   claim if fails { identical(self, old self) } else { @route == old @route + [lane] }
   claim if succeeds { @minutes(level.village) <= level.picking_minutes }
+  claim if succeeds { @places == old @places + [@end()] }
+  claim if is_allowed(level, old self) { is_allowed(level, self) }
+
+  // A step is refused only if it has to be, and the reason that's given is true.
+  claim if fails :walked_already { @route.has(lane) }
+  claim if fails :not_from_here {
+    every next: PlaceId { not joins(level.village, lane, @end(), next) }
+  }
+
+  claim if fails :too_far {
+    minutes_along(level.village, @route + [lane]) > level.picking_minutes
+  }
 
   if @misstep(level, lane) is some(misstep) { fail misstep }
   next = level.village.lanes[lane].other_end(@end())
@@ -46,6 +73,12 @@ pub fn Walk.step(edit self, level: Level, lane: LaneId) {
 }
 
 pub fn Walk.step_back(edit self) {
+  spec kept = max(old @route.size - 1, 0)
+  claim @route == (old @route)[..kept] and @places == (old @places)[..kept + 1]
+  claim every level: Level {
+    if is_allowed(level, old self) { is_allowed(level, self) }
+  }
+
   if @route.pop() is not none { _ = @places.pop() }
 }
 
@@ -54,6 +87,8 @@ fn Walk.reversed(self) -> Walk {
 }
 
 pub fn Walk.harvest(self, village: Village, hiding: [Minutes]) -> Int {
+  claim result == handfuls_along(village, hiding, @route)
+
   @route.sum(lane => handfuls_on(village, hiding, lane))
 }
 
@@ -66,6 +101,18 @@ pub fn Walk.prospect(self, level: Level, notebook: Notebook) -> Prospect {
     result.least <= @harvest(level.village, hiding) <= result.most
   }
 
+  claim any hiding in notebook.hidings {
+    handfuls_along(level.village, hiding, @route) == result.least
+  }
+
+  claim any hiding in notebook.hidings {
+    handfuls_along(level.village, hiding, @route) == result.most
+  }
+
+  claim result.fills == notebook.hidings.count(
+    hiding => handfuls_along(level.village, hiding, @route) >= level.basket
+  )
+
   harvests = notebook.hidings.map(hiding => @harvest(level.village, hiding))
   Prospect {
     least: harvests.min() else never,
@@ -76,6 +123,8 @@ pub fn Walk.prospect(self, level: Level, notebook: Notebook) -> Prospect {
 
 // Whether the walk fills the basket in every one of these hidings.
 pub fn Walk.is_sure(self, level: Level, hidings: [List<Minutes>]) -> Bool {
+  claim result == always_fills(level, hidings, @route)
+
   hidings.all(hiding => @harvest(level.village, hiding) >= level.basket)
 }
 
