@@ -3,7 +3,8 @@ import ./choice { is_her_choice }
 import ./hidings { Hiding, all_hidings }
 import ./levels { Level }
 import ./notebook { Limits, Notebook, are_within }
-import ./picking { Walk }
+import ./picking { Walk, gets_home_in_time }
+import ./picking_rules { always_fills, handfuls_along }
 import ./plan { Plan }
 import ./puzzle { Puzzle }
 import ./village { LaneId, Route, Village }
@@ -46,6 +47,24 @@ pub type Game {
     picking.secret == @secret and (picking.handfuls >= @level.basket or not picking.was_sure)
   }
 
+  // The walk keeps to the rules, gathers just what its lanes hold, and is called sure if it was.
+  claim if @picking is some(picking) {
+    gets_home_in_time(@level, picking.walk)
+      and picking.handfuls == handfuls_along(@level.village, @secret, picking.walk.route)
+      and picking.was_sure == always_fills(@level, @notebook.hidings, picking.walk.route)
+  }
+
+  claim @diary.size <= max(@level.afternoons, 0)
+
+  // The berries never move, and there's only one picking, after which nothing more is seen.
+  claim every method {
+    identical(@level, old @level) and @puzzle == old @puzzle and @secret == old @secret
+  }
+
+  claim every method {
+    if old @picking is not none { @picking == old @picking and @diary == old @diary }
+  }
+
 spec fn is_true_record(afternoon: Afternoon, secret: Hiding) -> Bool {
   plan = afternoon.plan
   is_her_choice(plan.village, secret, plan.closed, plan.start, afternoon.route)
@@ -73,6 +92,8 @@ pub fn Game.can_watch(self) -> Bool { @picking is none and @diary.size < @level.
 // Spends an afternoon seeing which way she goes.
 pub fn Game.watch(edit self, plan: Plan) {
   require @can_watch() and plan.village == @level.village
+  claim @diary == old @diary + [@diary[@diary.size - 1]] and @diary[@diary.size - 1].plan == plan
+  claim @picking is none and @was_helped == old @was_helped
 
   route = plan.route(@secret)
   before = copy @findings
@@ -85,7 +106,8 @@ pub fn Game.watch(edit self, plan: Plan) {
 pub fn Game.take_help(edit self) { @was_helped = true }
 
 pub fn Game.pick(edit self, walk: Walk) {
-  require @picking is none and walk.is_home(@level.village)
+  require @picking is none and walk.can_be_picked(@level)
+  claim @picking?.walk == walk and @diary == old @diary and @was_helped == old @was_helped
 
   @picking = Picking {
     walk,

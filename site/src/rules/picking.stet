@@ -22,6 +22,11 @@ pub spec fn is_allowed(level: Level, walk: Walk) -> Bool {
     and minutes_along(level.village, walk.route) <= level.picking_minutes
 }
 
+// A walk that may end a game.
+pub spec fn gets_home_in_time(level: Level, walk: Walk) -> Bool {
+  is_allowed(level, walk) and walk.route.size > 0 and walk.places.last() == level.village.home
+}
+
 pub fn Walk.new(start: PlaceId) -> Walk {
   claim result.places == [start] and result.route.is_empty()
 
@@ -40,6 +45,20 @@ pub fn Walk.minutes(self, village: Village) -> Int {
 
 pub fn Walk.is_home(self, village: Village) -> Bool {
   not @route.is_empty() and @end() == village.home
+}
+
+// A walk doesn't know which level it was drawn in, so this goes over all of it again.
+pub fn Walk.can_be_picked(self, level: Level) -> Bool {
+  claim result == gets_home_in_time(level, self)
+
+  for at, id in @route {
+    lane = level.village.lanes.get(id) else return false
+    if not lane.touches(@places[at]) or lane.other_end(@places[at]) != @places[at + 1] {
+      return false
+    }
+  }
+
+  @is_home(level.village) and @minutes(level.village) <= level.picking_minutes
 }
 
 pub fn Walk.misstep(self, level: Level, id: LaneId) -> Misstep? {

@@ -1,5 +1,6 @@
 import ./dawdle { dawdle, hiding_with, lane, lanes, place }
 import ./hidings { all_hidings }
+import ./levels { levels }
 
 fn walk_from(start: Str, names: [Str]) -> Walk {
   var walk = Walk(place(start))
@@ -16,6 +17,17 @@ test "a walk goes on from its end, by a new lane, for 22 minutes at most" {
 
   expect walk_from("Church", ["Church–School", "Barn–School", "Barn–Pond", "Home–Pond"])
     .is_home(dawdle.village)
+}
+
+test "a walk can be picked only if it gets home by this village's lanes, in its time" {
+  walk = walk_from("School", ["Barn–School", "Barn–Oak", "Home–Oak"])
+  expect walk.can_be_picked(dawdle) and walk.can_be_picked(Level { ..dawdle, picking_minutes: 15 })
+  expect not walk.can_be_picked(Level { ..dawdle, picking_minutes: 14 })
+  expect not walk_from("Barn", ["Barn–Oak"]).can_be_picked(dawdle)
+  expect not walk_from("Home", []).can_be_picked(dawdle)
+
+  // Little Dawdle's Oak has the same number as Amblewick's Home.
+  expect not walk_from("Barn", ["Barn–Oak"]).can_be_picked(levels[1])
 }
 
 test "a step back undoes a step, and does nothing at the start" {
