@@ -149,16 +149,61 @@ pub fn Walk.is_sure(self, level: Level, hidings: [List<Minutes>]) -> Bool {
 
 // Every walk that gets home in time, with the shortest first.
 pub fn walks_home(level: Level) -> List<Walk> {
+  claim every walk in result { gets_home_in_time(level, walk) }
+  claim every walk: Walk {
+    if gets_home_in_time(level, walk) { result.has(walk) }
+  }
+
+  claim every later in 0..result.size {
+    every earlier in 0..later {
+      minutes_along(level.village, result[earlier].route)
+        <= minutes_along(level.village, result[later].route)
+    }
+  }
+
   var walks = List<Walk>()
   add_longer_walks(edit walks, level, Walk(level.village.home))
+
+  // Each walk home is some walk from home, turned round.
+  prove every walk: Walk {
+    if gets_home_in_time(level, walk) {
+      goes_further(level, walk.reversed(), Walk(level.village.home))
+        and walks.has(walk.reversed())
+        and walk.reversed().reversed() == walk
+    }
+  }
+
   walks.map(walk => walk.reversed()).sorted_by(walk => walk.minutes(level.village))
 }
 
 fn add_longer_walks(edit walks: List<Walk>, level: Level, walk: Walk) {
+  proved require is_allowed(level, walk)
+  claim every listed in old walks { walks.has(listed) }
+  claim every listed in walks { (old walks).has(listed) or goes_further(level, listed, walk) }
+  claim every longer: Walk {
+    if goes_further(level, longer, walk) { walks.has(longer) }
+  }
+
   for lane in 0..level.village.lanes.size {
+    invariant every listed in old walks { walks.has(listed) }
+    invariant every listed in walks { (old walks).has(listed) or goes_further(level, listed, walk) }
+    invariant every other: Walk {
+      if goes_further(level, other, walk) and other.route[walk.route.size] < lane {
+        walks.has(other)
+      }
+    }
+
     var longer = walk
     longer.step(level, lane) catch _ { continue }
     add_longer_walks(edit walks, level, longer)
     walks.push(longer)
   }
+}
+
+// `longer` is an allowed walk that begins with all of `walk`, and has at least one more lane.
+spec fn goes_further(level: Level, longer: Walk, walk: Walk) -> Bool {
+  is_allowed(level, longer)
+    and longer.route.size > walk.route.size
+    and longer.route[..walk.route.size] == walk.route
+    and longer.places[..walk.places.size] == walk.places
 }
