@@ -52,3 +52,25 @@ pub spec fn is_her_choice(
     if leads_home(village, closed, start, other) { is_preferred(felt, route, other) }
   }
 }
+
+// The tie-break leaves her no freedom: only one route is ever her choice.
+pub proof fn has_one_choice(
+  village: Village,
+  felt: [Minutes],
+  closed: [LaneId],
+  start: PlaceId,
+  route: Route,
+  other: Route,
+) {
+  require is_her_choice(village, felt, closed, start, route)
+  require is_her_choice(village, felt, closed, start, other)
+  claim route == other
+
+  only_one_wins(route, other)
+}
+
+proof fn only_one_wins(route: [LaneId], other: [LaneId]) {
+  claim if wins_tie(route, other) and wins_tie(other, route) { route == other }
+
+  if route.size > 0 and other.size > 0 { only_one_wins(route[1..], other[1..]) }
+}

@@ -2,7 +2,7 @@
 import ./choice { is_her_choice }
 import ./hidings { Hiding, all_hidings }
 import ./levels { Level }
-import ./notebook { Limits, Notebook, are_within }
+import ./notebook { Limits, Notebook, are_within, count_with_berries }
 import ./picking { Walk, gets_home_in_time }
 import ./picking_rules { always_fills, handfuls_along }
 import ./plan { Plan }
@@ -42,6 +42,19 @@ pub type Game {
   claim are_within(@secret, @findings.limits) and @findings.limits == @notebook.limits()
   claim every afternoon in @diary { is_true_record(afternoon, @secret) }
 
+  // The berries are where the puzzle's number says, but all that's written follows from her walks.
+  claim all_hidings(@level).get(@puzzle.number) == @secret
+  claim @notebook.hidings == still_possible(all_hidings(@level), @diary)
+  claim sums_up(@findings, @level.village, @notebook.hidings)
+  claim every day, afternoon in @diary {
+    sums_up(afternoon.before, @level.village, still_possible(all_hidings(@level), @diary[..day]))
+      and sums_up(
+        afternoon.after,
+        @level.village,
+        still_possible(all_hidings(@level), @diary[..day + 1]),
+      )
+  }
+
   // The notebook never promises a basket that turns out short.
   claim if @picking is some(picking) {
     picking.secret == @secret and (picking.handfuls >= @level.basket or not picking.was_sure)
@@ -72,7 +85,30 @@ spec fn is_true_record(afternoon: Afternoon, secret: Hiding) -> Bool {
     and are_within(secret, afternoon.after.limits)
 }
 
+// The hidings that would have sent her just the ways that she went.
+pub spec fn still_possible(hidings: [Hiding], diary: [Afternoon]) -> [Hiding] {
+  last = diary.last() else return hidings
+  still_possible(hidings, diary[..diary.size - 1])
+    .filter(hiding => last.plan.sends_her_along(hiding, last.route))
+}
+
+// Each figure is exactly the one that these hidings give.
+pub spec fn sums_up(findings: Findings, village: Village, hidings: [Hiding]) -> Bool {
+  findings.hidings_left == hidings.size
+    and findings.limits.size == village.lanes.size
+    and findings.with_berries.size == village.lanes.size
+    and (every hiding in hidings { are_within(hiding, findings.limits) })
+    and every lane in 0..village.lanes.size {
+      findings.with_berries[lane] == count_with_berries(village, hidings, lane)
+        and (any hiding in hidings { hiding[lane] == findings.limits[lane].low })
+        and (any hiding in hidings { hiding[lane] == findings.limits[lane].high })
+    }
+}
+
 pub fn Game.new(level: Level, puzzle: Puzzle) -> Game {
+  claim identical(result.level, level) and result.puzzle == puzzle
+  claim result.diary.is_empty() and result.picking is none and not result.was_helped
+
   notebook = Notebook(level.village.lanes.size, all_hidings(level))
   secret = copy notebook.hidings[puzzle.number]
   findings = findings_of(level.village, notebook)
@@ -80,6 +116,8 @@ pub fn Game.new(level: Level, puzzle: Puzzle) -> Game {
 }
 
 fn findings_of(village: Village, notebook: Notebook) -> Findings {
+  claim if notebook.lane_count == village.lanes.size { sums_up(result, village, notebook.hidings) }
+
   Findings {
     limits: notebook.limits(),
     hidings_left: notebook.hidings.size,

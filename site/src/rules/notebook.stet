@@ -30,12 +30,20 @@ pub fn Notebook.record(edit self, plan: Plan, route: [LaneId]) {
   require plan.village.lanes.size == @lane_count
   claim @lane_count == old @lane_count
   claim @hidings == (old @hidings).filter(hiding => plan.route(hiding) == route)
+  claim @hidings == (old @hidings).filter(hiding => plan.sends_her_along(hiding, route))
 
   @hidings.retain(hiding => plan.route(hiding) == route)
 }
 
+pub spec fn count_with_berries(village: Village, hidings: [Hiding], lane: LaneId) -> Int {
+  hidings.count(hiding => (hiding.get(lane) else 0) < (village.lanes.get(lane)?.minutes else 0))
+}
+
 // For each lane, how many of the hidings have berries on it.
 pub fn Notebook.with_berries(self, village: Village) -> List<Size> {
+  claim result.size == village.lanes.size
+  claim every lane in 0..result.size { result[lane] == count_with_berries(village, @hidings, lane) }
+
   village.lane_ids().map(lane => @hidings.count(hiding => handfuls_on(village, hiding, lane) > 0))
 }
 

@@ -1,5 +1,5 @@
 // What the player sets up each afternoon: where Tansy starts, and which gates are closed.
-import ./choice { has_way_home, is_her_choice, leads_home }
+import ./choice { has_one_choice, has_way_home, is_her_choice, leads_home }
 import ./routes { Survey }
 import ./village { LaneId, Minutes, PlaceId, Route, Village }
 
@@ -93,12 +93,24 @@ pub fn Plan.open_all_gates(edit self) {
   @closed.clear()
 }
 
+pub spec fn Plan.sends_her_along(self, felt: [Minutes], route: [LaneId]) -> Bool {
+  is_her_choice(@village, felt, @closed, @start, route)
+}
+
 // The way that she'd walk if the lanes felt like this.
 pub fn Plan.route(self, felt: [Minutes]) -> Route {
   require felt.size == @village.lanes.size
   claim is_her_choice(@village, felt, @closed, @start, result)
+  claim every other: Route { @sends_her_along(felt, other) == (other == result) }
 
-  Survey(@village, felt, @closed).route_from(@start) else never
+  route = Survey(@village, felt, @closed).route_from(@start) else never
+  prove every other: Route {
+    if @sends_her_along(felt, other) { other == route }
+  } by {
+    has_one_choice(@village, felt, @closed, @start, route, other)
+  }
+
+  route
 }
 
 // Opening gates cuts nothing off, since each old way home is still open.
