@@ -9,6 +9,8 @@ import ./plan { Plan }
 import ./puzzle { Puzzle }
 import ./village { LaneId, Route, Village }
 
+part secrecy
+
 // What the notebook says at one time.
 pub data Findings { limits: List<Limits>, hidings_left: Size, with_berries: List<Size> }
 
