@@ -1,0 +1,72 @@
+// The proof in rules/secrecy.stet stops at the game. These tests play two puzzles side by side, and
+// compare what the page draws and says.
+import test_tabs { BrowserTab, css, open_tab }
+import ./playing { click_each, pips }
+import ./rules/levels { Level, levels }
+
+with test_tabs
+
+// All the elements, whether or not they show, and then each kind that depends on the game.
+const counted = [
+  "*", ".tree", ".pip", ".certain", ".handful", ".narrowed", ".closed", ".footprints", ".trail",
+  ".passed-up", ".picking", ".picked", ".possible", ".primary", ".good-news",
+]
+
+fn attribute_of(tab: BrowserTab, selector: Str, name: Str) -> Text {
+  if tab.count(css(selector)) == 0 { "" } else { tab.attribute(css(selector), name) else "" }
+}
+
+fn lane_as_drawn(tab: BrowserTab, lane: Str) -> Text {
+  sign = ".sign[aria-label='{lane}']"
+  said = attribute_of(tab, sign, "aria-description")
+  blush = attribute_of(tab, "{sign} .pip-board", "fill")
+  dots = attribute_of(tab, ".footprints[data-lane='{lane}']", "stroke-width")
+  "{lane}: {said}, {pips(tab, lane)}, {blush}, {dots}, {tab.count(css("[data-lane='{lane}']"))}"
+}
+
+fn map_as_drawn(tab: BrowserTab, level: Level) -> List<Text> {
+  level.village.lane_ids().map(id => lane_as_drawn(tab, level.lane_name(id)))
+    + counted.map(selector => "{tab.count(css(selector))} of {selector}")
+    + [attribute_of(tab, ".tansy", "transform")]
+}
+
+// The screen's first line is left out. It's the address, which has the puzzle's number.
+fn all_that_shows(tab: BrowserTab, level: Level) -> List<Text> {
+  said = tab.screen().lines()[1..].map(line => "{line}")
+  forecast = List.filled_by(
+    tab.count(css(".shares > *")),
+    way => attribute_of(tab, ".shares > :nth-child({way + 1})", "data-tip"),
+  )
+  said + forecast + map_as_drawn(tab, level)
+}
+
+// In each pair, the berries are on different lanes, and Gran needs a different number of
+// afternoons. But her first two plans send Tansy the same ways.
+test "until the picking, two puzzles that send her the same ways look the same" {
+  set_time_limit(240s)
+  (village, puzzles, walk) = each(
+    (1, [0, 22], ["Pond", "Barn", "Oak", "Home"]),
+    (2, [43, 1763], ["Well", "Dovecote", "Mill", "Home"]),
+    (3, [1234, 57586], ["Pond", "Oak", "Orchard", "Home"]),
+  )
+  level = levels[village - 1]
+  tabs = puzzles.map(puzzle => open_tab("/?village={village}&puzzle={puzzle}", browser: "{puzzle}"))
+  moves: List<List<Str>> = [
+    [],
+    ["Ask Gran", "Send her home"],
+    ["Skip to the end", "Lanes"],
+    ["Next afternoon", "Ask Gran", "Send her home", "Skip to the end"],
+    ["Next afternoon", "Ask Gran", "Diary"],
+    ["Go picking"] + walk,
+    ["Set out"],
+  ]
+  for labels in moves {
+    for tab in tabs { click_each(tab, labels) }
+    expect all_that_shows(tabs[0], level) == all_that_shows(tabs[1], level)
+  }
+
+  // The picking gives it away, which shows that a difference would have been seen.
+  for tab in tabs { tab.click("Chance it") }
+  expect tabs[0].texts(css(".report p"))[0] != tabs[1].texts(css(".report p"))[0]
+  expect map_as_drawn(tabs[0], level) != map_as_drawn(tabs[1], level)
+}
