@@ -1,8 +1,10 @@
+import random
+import ./forecast { forecast }
 import ./gran
 import ./levels { levels }
+import ./model
 import ./picking { walks_home }
 import ./puzzle { deal, numbered }
-import ./village { Minutes, PlaceId }
 
 test "doing as Gran says fills the basket for sure, with afternoons to spare" {
   set_time_limit(120s)
@@ -31,31 +33,37 @@ test "a chance is rounded to the nearest percent, but never to a certainty" {
   expect List.filled_by(6, lane => findings.percent_chance(lane)) == [0, 1, 22, 23, 99, 100]
 }
 
-// A slow model, which shares no code with the game's search. It lists every route that passes no
-// place twice, and takes the one that feels shortest, and then the first by its places' names.
-fn model_route(plan: Plan, felt: [Minutes]) -> Route {
-  level = levels[0]
-  var unfinished: List<(List<PlaceId>, Route)> = [([plan.start], [])]
-  var finished = List<(Int, List<Text>, Route)>()
-  while unfinished.pop() is some((places, route)) {
-    at = places[places.size - 1]
-    if at == level.village.home {
-      finished.push(
-        (route.sum(id => felt[id]), places.map(place => "{level.place_name(place)}"), route)
-      )
-      continue
-    }
-
-    for id, lane in level.village.lanes {
-      for (from, to) in [(lane.from, lane.to), (lane.to, lane.from)] {
-        if from == at and not places.has(to) and not plan.closed.has(id) {
-          unfinished.push((places + [to], route + [id]))
-        }
-      }
-    }
+// Sends her home in the game and in the model, and compares the forecast and the notebook.
+fn watch_in_both(edit game: Game, edit possible: List<Hiding>, secret: Hiding, plan: Plan) {
+  routes = model.routes_home(game.level, plan.start, plan.closed)
+  var counts = Map<Route, Int>()
+  for hiding in possible {
+    counts.get_or_insert(model.her_choice(routes, hiding), 0) += 1
   }
 
-  finished.min()?.2 else panic("she's cut off")
+  expect Map.of(forecast(plan, game.notebook.hidings), way => (way.route, way.hidings)) == counts
+
+  game.watch(plan)
+  route = model.her_choice(routes, secret)
+  possible.retain(hiding => model.her_choice(routes, hiding) == route)
+  expect game.diary.last()?.route == route and game.notebook.hidings == possible
+
+  for id, lane in game.level.village.lanes {
+    handfuls = possible.map(hiding => lane.minutes - hiding[id])
+    expect game.findings.limits[id].fewest_handfuls(lane) == handfuls.min()
+    expect game.findings.limits[id].most_handfuls(lane) == handfuls.max()
+    expect game.findings.with_berries[id] == handfuls.count(found => found > 0)
+  }
+}
+
+// A gate that can't be closed stays open.
+fn plan_from(level: Level, start: Int, gates: [u8]) -> Plan {
+  var plan = Plan(level.village, start % level.places.size, [])
+  for gate in gates {
+    plan.swing_gate(Int(gate) % level.village.lanes.size) catch _ { continue }
+  }
+
+  plan
 }
 
 test "any afternoons leave just the hidings that the model would" (
@@ -63,19 +71,40 @@ test "any afternoons leave just the hidings that the model would" (
   tries: [(u8, [u8; 3]); 3],
 ) {
   level = levels[0]
-  var possible = all_hidings(level)
+  var possible = model.hidings(level)
   secret = copy possible[number % 72]
   var game = Game(level, Puzzle { number: number % 72, par: 0 })
   for (start, gates) in tries {
-    var plan = Plan(level.village, start % 7, [])
-    for gate in gates {
-      plan.swing_gate(gate % 12) catch _ { continue }
-    }
-
-    game.watch(plan)
-
-    route = model_route(plan, secret)
-    possible.retain(hiding => model_route(plan, hiding) == route)
-    expect game.diary.last()?.route == route and game.notebook.hidings == possible
+    watch_in_both(edit game, edit possible, secret, plan_from(level, start, gates))
   }
+}
+
+// These have a few seeds, since hundreds of games in Long Tarrying would take minutes.
+test "so do whole games of random afternoons in the larger villages" {
+  set_time_limit(120s)
+  level = levels[each(1, 2)]
+  var rng = random.new(each(0..6)), possible = model.hidings(level)
+  number = rng.below(possible.size)
+  secret = copy possible[number]
+  var game = Game(level, Puzzle { number, par: 0 })
+  while game.can_watch() {
+    gates = List.filled_by(3, _ => u8(rng.below(256)))
+    watch_in_both(edit game, edit possible, secret, plan_from(level, rng.below(256), gates))
+  }
+}
+
+test "Gran's number of afternoons is when the model first knows enough" {
+  set_time_limit(120s)
+  (index, number) = each((0, 1), (0, 71), (1, 26), (1, 43), (1, 45), (2, 19234), (2, 57586))
+  level = levels[index]
+  walks = model.picking_walks(level)
+  var possible = model.hidings(level)
+  secret = copy possible[number]
+  var game = Game(level, numbered(level, number) else panic("it isn't fair"))
+  while not model.knows_enough(level, walks, possible) {
+    plan = gran.suggest(level.village, game.notebook) else panic("Gran is stuck")
+    watch_in_both(edit game, edit possible, secret, plan)
+  }
+
+  expect game.diary.size == game.puzzle.par
 }

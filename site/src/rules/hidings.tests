@@ -1,4 +1,5 @@
 import ./levels { levels }
+import ./model
 
 // Each count is the lanes that the largest patch fits, times those left for the next, and so on.
 test "every hiding is listed, and only once" {
@@ -15,4 +16,9 @@ test "a hiding has each patch once, and none on a road" {
     expect handfuls.filter(found => found != 0).sorted() == level.patches.sorted()
     for id, lane in lanes { expect not lane.is_road or handfuls[id] == 0 }
   }
+}
+
+test "the hidings are the model's, in its order" {
+  level = levels[each(0..levels.size)]
+  expect all_hidings(level) == model.hidings(level)
 }

@@ -1,6 +1,7 @@
 import ./dawdle { dawdle, hiding_with, lane, lanes, place }
 import ./hidings { all_hidings }
 import ./levels { levels }
+import ./model
 
 fn walk_from(start: Str, names: [Str]) -> Walk {
   var walk = Walk(place(start))
@@ -59,4 +60,10 @@ test "each listed walk can be walked, and ends at home" {
     for id in listed.route { walk.step(dawdle, id) }
     expect walk == listed and walk.is_home(dawdle.village)
   }
+}
+
+test "the walks home are the model's, once each" {
+  level = levels[each(0..levels.size)]
+  expect walks_home(level).map(walk => (walk.places, walk.route)).sorted()
+    == model.picking_walks(level).map(walk => (walk.places, walk.route)).sorted()
 }
