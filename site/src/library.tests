@@ -1,5 +1,5 @@
-import test_tabs { css, open_tab, wait }
-import ./playing { barn_puzzle, click_each, send_from, solve_barn_puzzle }
+import test_tabs { css, open_blank_tab, open_tab, wait }
+import ./playing { barn_puzzle, click_each, pips, send_from, solve_barn_puzzle }
 
 with test_tabs
 
@@ -82,4 +82,39 @@ test "a reload doesn't hide that Gran was asked" {
   tab.reload()
   click_each(tab, ["Go picking", "Oak", "Home", "Set out", "Chance it"])
   expect tab.has_text(css(".report"), "with Gran's help")
+}
+
+test "the link in README.md has its berries where they've always been" {
+  tab = open_tab("/?village=2&puzzle=43")
+  click_each(tab, ["Go picking", "Barn", "Forge", "Well", "Dovecote", "Mill", "Home", "Set out"])
+  tab.click("Chance it")
+  expect tab.texts(css(".report p")) == [
+    "You picked 9 handfuls, which just fills the basket.",
+    "You watched for 0 afternoons. Gran alone needs 6.",
+  ]
+  expect ["Barn–Forge", "Dovecote–Well", "Home–Mill"].map(lane => pips(tab, lane).0) == [4, 3, 2]
+}
+
+// This is what the first version of the game saved, so don't bring it up to date.
+const old_shelf = `{"games":[`
+  + `{"village":"Amblewick","puzzle":43,"was_helped":true,"walk":null,`
+  + `"plans":[{"start":9,"closed":[6,7,12]},{"start":9,"closed":[0,10,16]}]},`
+  + `{"village":"Long Tarrying","puzzle":57586,"was_helped":false,`
+  + `"plans":[{"start":11,"closed":[0,9,22]}],"walk":{"start":13,"route":[22,21,20,12]}}`
+  + `],"best":{"Long Tarrying":1}}`
+
+test "old saves in the larger villages come back as they were played" {
+  tab = open_blank_tab()
+  tab.store(:local, "the-long-way-home", old_shelf)
+  tab.visit("/")
+  expect tab.texts(css(".entry b"))
+    == ["School → Church → Dovecote → Mill → Home", "School → Church → Well → Oak → Mill → Home"]
+  expect tab.attribute("Long Tarrying", "aria-description") == "1 of 3 rosettes won"
+
+  tab.click("Long Tarrying")
+  expect tab.texts(css(".entry b")) == ["School → Barn → Hives → Oak → Orchard → Home"]
+  expect tab.texts(css(".report p")) == [
+    "You picked 12 handfuls, and ate the 1 that wouldn't fit.",
+    "You watched for 1 afternoon. Gran alone needs 5.",
+  ]
 }
