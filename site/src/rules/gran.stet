@@ -14,6 +14,8 @@ const most_surveys = 4200
 
 // It's none if nothing that she tried would teach anything. The same notebook gets the same advice.
 pub fn suggest(village: Village, notebook: Notebook) -> Plan? {
+  claim if result is some(plan) { plan.village == village }
+
   if notebook.hidings.size < 2 { return none }
   var rng = random.new(notebook.hidings.size)
   sample = rng.sample(notebook.hidings, min(most_hidings, notebook.hidings.size))
