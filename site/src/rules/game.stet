@@ -16,6 +16,9 @@ pub data Findings { limits: List<Limits>, hidings_left: Size, with_berries: List
 
 // The share of the hidings that have berries on a lane. It's only 0 or 100 when that's certain.
 pub fn Findings.percent_chance(self, lane: LaneId) -> Int {
+  claim (result == 0) == (@with_berries[lane] == 0)
+  claim (result == 100) == (@with_berries[lane] > 0 and @with_berries[lane] == @hidings_left)
+
   count = @with_berries[lane]
   if count == 0 { return 0 }
   if count == @hidings_left { return 100 }
@@ -143,7 +146,11 @@ pub fn Game.watch(edit self, plan: Plan) {
 }
 
 // Notes that the player has had Gran's advice.
-pub fn Game.take_help(edit self) { @was_helped = true }
+pub fn Game.take_help(edit self) {
+  claim identical(self, Game { ..old self, was_helped: true })
+
+  @was_helped = true
+}
 
 pub fn Game.pick(edit self, walk: Walk) {
   require @picking is none and walk.can_be_picked(@level)

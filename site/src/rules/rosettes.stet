@@ -8,6 +8,12 @@ pub table Rosette | label: Str {
 }
 
 pub fn won(game: Game) -> List<Rosette> {
+  claim result.has(:full)
+    == (game.picking is some(picking) and picking.handfuls >= game.level.basket)
+  claim result.has(:sure) == (game.picking is some(picking) and picking.was_sure)
+  claim result.has(:swift)
+    == (result.has(:sure) and not game.was_helped and game.diary.size <= game.puzzle.par)
+
   picking = game.picking else return []
   if picking.handfuls < game.level.basket { return [] }
   if not picking.was_sure { return [:full] }
