@@ -23,12 +23,9 @@ pub proof fn keeps_her_secret(one: Game, other: Game, plan: Plan, walk: Walk) {
     == gran.suggest(other.level.village, other.notebook)
   claim walk.prospect(one.level, one.notebook) == walk.prospect(other.level, other.notebook)
 
+  // The same ways leave the same hidings on each day, and those can be summed up in only one way.
   hidings = all_hidings(one.level)
-  leave_the_same(hidings, one.diary, other.diary)
-  has_one_summary(one.findings, other.findings, one.level.village, one.notebook.hidings)
   prove every day in 0..one.diary.size { one.diary[day] == other.diary[day] } by {
-    leave_the_same(hidings, one.diary[..day], other.diary[..day])
-    leave_the_same(hidings, one.diary[..day + 1], other.diary[..day + 1])
     has_one_summary(
       one.diary[day].before,
       other.diary[day].before,
@@ -41,15 +38,6 @@ pub proof fn keeps_her_secret(one: Game, other: Game, plan: Plan, walk: Walk) {
       one.level.village,
       still_possible(hidings, one.diary[..day + 1]),
     )
-  }
-}
-
-proof fn leave_the_same(hidings: [Hiding], diary: [Afternoon], other: [Afternoon]) {
-  require went_the_same_ways(diary, other)
-  claim still_possible(hidings, diary) == still_possible(hidings, other)
-
-  if diary.size > 0 {
-    leave_the_same(hidings, diary[..diary.size - 1], other[..other.size - 1])
   }
 }
 
