@@ -25,6 +25,20 @@ test "each village keeps its own game, and a walk isn't carried between them" {
   expect tab.texts(css(".hidings b")) == ["20"] and tab.address().ends_with(barn_puzzle)
 }
 
+test "nor is a walk carried into a game that's under way" {
+  tab = open_tab(barn_puzzle)
+  send_from(tab, "School", [])
+  click_each(tab, ["Amblewick", "Go picking", "Barn", "Forge", "Little Dawdle", "Go picking"])
+  expect tab.count(css(".route")) == 0 and tab.count(css(".picking")) == 0
+}
+
+test "a link doesn't open another village's game that has the same number" {
+  tab = open_tab(barn_puzzle)
+  send_from(tab, "School", [])
+  tab.visit("/?village=2&puzzle=1")
+  expect tab.is_visible("Afternoon 1 of 10") and tab.texts(css(".hidings b")) == ["1,872"]
+}
+
 test "leaving for another village stops her walk" {
   tab = open_tab(barn_puzzle)
   click_each(tab, ["Send her home", "Amblewick"])
@@ -40,6 +54,17 @@ test "a new puzzle asks before it takes the place of one that's under way" {
   click_each(tab, ["New puzzle", "Start afresh"])
   tab.reload()
   expect tab.count(css(".entry")) == 0 and not tab.address().ends_with(barn_puzzle)
+}
+
+// Little Dawdle has under 40 fair puzzles, so chance alone would soon repeat one.
+test "a new puzzle is never one of the last ten" {
+  tab = open_tab("/")
+  var dealt = List<Text>()
+  for _ in 0..30 {
+    tab.click("New puzzle")
+    expect not dealt[max(dealt.size - 10, 0)..].has(tab.address())
+    dealt.push(tab.address())
+  }
 }
 
 test "a win is remembered, and can be sent to a friend" {
@@ -93,6 +118,8 @@ test "the link in README.md has its berries where they've always been" {
     "You watched for 0 afternoons. Gran alone needs 6.",
   ]
   expect ["Barn–Forge", "Dovecote–Well", "Home–Mill"].map(lane => pips(tab, lane).0) == [4, 3, 2]
+  tab.click("Challenge a friend")
+  expect tab.copied() is some(link) and link.ends_with("/?village=2&puzzle=43")
 }
 
 // This is what the first version of the game saved, so don't bring it up to date.

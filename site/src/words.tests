@@ -6,3 +6,12 @@ test "berries that don't fit the basket are eaten" {
   picking = Picking { walk: Walk(0), handfuls: 14, was_sure: true, secret: [] }
   expect haul(levels[2], picking) == "You picked 14 handfuls, and ate the 3 that wouldn't fit."
 }
+
+test "a walk is called sure only if it fills the basket in every hiding" {
+  expect prospect(levels[0], Prospect { least: 5, most: 5, fills: 20 }, 20)
+    == "It's sure to fill the basket."
+  expect prospect(levels[0], Prospect { least: 3, most: 5, fills: 19 }, 20)
+    == "It gathers 3–5 handfuls, and you need 5. It gets them in 19 of 20 hidings."
+  expect prospect(levels[0], Prospect { least: 0, most: 3, fills: 0 }, 20)
+    == "It gathers 0–3 handfuls, and you need 5."
+}

@@ -35,6 +35,15 @@ test "berries that are certain fill their pips, and show in the hedges" {
   expect tab.count(css(".handful")) == 3 and tab.count(css(".handful[data-lane='Barn–Oak']")) == 3
 }
 
+test "a sign gives its minutes and its limits to a screen reader" {
+  tab = open_tab(barn_puzzle)
+  send_from(tab, "School", [])
+  send_from(tab, "Barn", ["Home–Oak"])
+  expect tab.attribute("Barn–Oak", "aria-description") == "5 minutes, 3 handfuls"
+  expect tab.attribute("Barn–School", "aria-description") == "5 minutes, 0–2 handfuls"
+  expect tab.attribute("Home–Pond", "aria-description") == "6 minutes, no berries"
+}
+
 // Their chances are 45% and 10%.
 test "a lane's sign is a deeper pink when berries are likelier" {
   tab = open_tab(barn_puzzle)

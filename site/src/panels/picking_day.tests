@@ -61,3 +61,38 @@ test "the page says when the notebook knows enough, and not before" {
   click_each(tab, ["Go picking", "School", "Barn", "Oak"])
   expect tab.is_visible("It's sure to fill the basket.")
 }
+
+test "a place that no lane leads to from the walk's end is refused" {
+  tab = open_tab(barn_puzzle)
+  click_each(tab, ["Go picking", "School", "Barn", "Mill"])
+  expect tab.texts(css(".notice")) == ["Go on by a lane from where you've got to: Barn."]
+  expect tab.texts(css(".route")) == ["School → Barn"]
+}
+
+test "a walk that misses the berries is asked about, even when the notebook knows enough" {
+  tab = open_tab(barn_puzzle)
+  solve_barn_puzzle(tab)
+  click_each(tab, ["Go picking", "Barn", "Oak", "Home", "Set out"])
+  expect tab.is_visible("Chance it?")
+}
+
+// Each needs a long walk, which comes late in the list of walks home.
+test "in the larger villages, the page knows enough on just the afternoon that Gran would" {
+  set_time_limit(120s)
+  (address, par, walk, basket, in_hedges) = each(
+    ("/?village=2&puzzle=43", 6, "Barn Forge Well Dovecote Mill Home", 9, 4 + 3 + 2),
+    ("/?village=3&puzzle=1234", 8, "Oak Forge Barn Hives Oak Orchard Home", 11, 5 + 4 + 3 + 2),
+  )
+  tab = open_tab(address)
+  for _ in 0..par {
+    expect tab.count(css(".good-news")) == 0
+    click_each(tab, ["Ask Gran", "Send her home", "Skip to the end", "Next afternoon"])
+  }
+
+  expect tab.count(css(".good-news")) == 1
+  tab.click("Go picking")
+  for place in walk.words() { tab.click(place) }
+  tab.click("Set out")
+  expect tab.is_visible("Jam for tea!") and tab.count(css(".basket .picked")) == basket
+  expect tab.count(css(".handful")) == in_hedges
+}

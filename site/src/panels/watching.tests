@@ -1,5 +1,5 @@
 import test_tabs { css, open_blank_tab, open_tab, wait }
-import ../playing { barn_puzzle, draws, pips, send_from }
+import ../playing { barn_puzzle, click_each, draws, pips, send_from }
 
 with test_tabs
 
@@ -38,6 +38,20 @@ test "the notebook waits until she's home, and so does the map" {
   expect tab.texts(css(".hidings b")) == ["20"] and tab.count(css(".entry")) == 1
 }
 
+// This afternoon shows that Barn–Oak has 3 handfuls, and that she passes up the way by the Pond.
+test "so do the table, the berries in the hedges, the gold rings and the way that she passed up" {
+  tab = open_tab(barn_puzzle)
+  send_from(tab, "School", [])
+  click_each(tab, ["Barn", "Home–Oak", "Lanes", "Send her home"])
+  expect tab.texts(css("tbody tr:first-child")) == ["Barn–Oak 2–5 of 5 0–3 45%"]
+  expect tab.count(css(".handful, .narrowed, .passed-up")) == 0
+
+  tab.click("Skip to the end")
+  expect tab.texts(css("tbody tr:first-child")) == ["Barn–Oak 2 of 5 3 100%"]
+  expect tab.count(css(".handful")) == 3 and tab.count(css(".narrowed")) > 0
+  expect draws(tab, "passed-up", ["Barn–Pond"])
+}
+
 test "she's home at once for someone who has asked for less motion" {
   tab = open_tab(barn_puzzle)
   tab.set_reduced_motion(true)
@@ -68,6 +82,22 @@ test "a way that should have lost a tie is explained" {
     css(".report"),
     "School → Barn → Oak → Home is as quick and would have won the tie",
   )
+}
+
+// With the Church's way to the Pond closed, it's 17 minutes by the School and the Pond, and 18 by
+// the Mill and the Pond.
+test "a detour of one minute isn't called a tie" {
+  tab = open_tab("/?village=1&puzzle=10")  // It has berries on Barn–Pond and Church–Mill.
+  send_from(tab, "Church", ["Church–Pond", "Home–Mill"])
+  expect tab.is_visible("Afternoon 1: a detour of 1 minute")
+  expect tab.texts(css(".route")) == ["Church → Mill → Pond → Home"]
+}
+
+test "an afternoon may cross out hidings without moving any limit" {
+  tab = open_tab(barn_puzzle)
+  send_from(tab, "Pond", [])
+  expect tab.texts(css(".report .muted"))
+    == ["That rules out 2 of 72 hidings, though no lane's limits have moved."]
 }
 
 test "an old page shows its own day, and a change there starts from its plan" {

@@ -18,6 +18,8 @@ test "a save that breaks the rules is refused" {
   expect restore(SavedGame { ..finished, plans: [shut_in] }) is none
   expect restore(SavedGame { ..finished, plans: List.filled(8, finished.plans[0]) }) is none
   expect restore(SavedGame { ..finished, walk: SavedWalk { start: 0, route: [0] } }) is none
+  at_home = SavedPlan { start: place("Home"), closed: [] }
+  expect restore(SavedGame { ..finished, plans: [at_home] }) is none
   expect restore(SavedGame { ..finished, village: "Nowhere" }) is none
 }
 
