@@ -31,20 +31,7 @@ pub fn forecast(plan: Plan, hidings: [Hiding]) -> List<Way> {
     invariant are_counted(ways, plan, hidings[..at])
 
     route = plan.route(hiding)
-    prove if not ways.any(way => way.route == route) {
-      hidings[..at].count(earlier => plan.sends_her_along(earlier, route)) == 0
-    } by {
-      prove every earlier in hidings[..at] { not plan.sends_her_along(earlier, route) } by {
-        prove every way in ways {
-          if plan.sends_her_along(earlier, way.route) and plan.sends_her_along(earlier, route) {
-            way.route == route
-          }
-        } by {
-          has_one_choice(plan.village, earlier, plan.closed, plan.start, way.route, route)
-        }
-      }
-    }
-
+    proof unlisted_is_new(ways, plan, hidings[..at], route)
     tally(edit ways, route)
   }
 
@@ -56,5 +43,22 @@ pub fn tally(edit ways: List<Way>, take route: Route) {
     ways[at].hidings += 1
   } else {
     ways.push(Way { route, hidings: 1 })
+  }
+}
+
+// Each hiding has only one route, and that's listed, so none of them has a route that isn't.
+proof fn unlisted_is_new(ways: [Way], plan: Plan, hidings: [Hiding], route: Route) {
+  require are_counted(ways, plan, hidings)
+  claim ways.any(way => way.route == route)
+    or hidings.count(hiding => plan.sends_her_along(hiding, route)) == 0
+
+  prove every hiding in hidings {
+    every way in ways {
+      if plan.sends_her_along(hiding, way.route) and plan.sends_her_along(hiding, route) {
+        way.route == route
+      }
+    }
+  } by {
+    has_one_choice(plan.village, hiding, plan.closed, plan.start, way.route, route)
   }
 }
