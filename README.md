@@ -21,7 +21,8 @@ It's written in Stet, whose pages are experimental, and has been tried only in C
 
 ## The rules that it keeps
 
-These are proved, for any village and any afternoons:
+These are proved, for any village and any afternoons. The proofs are about the code in rules/, and
+say nothing of what the page draws, or of a call that panics or never ends.
 
 - **Every lane feels a positive whole number of minutes long.** That's a rule of the type, which is
   checked as the page runs wherever it isn't proved.
@@ -29,21 +30,51 @@ These are proved, for any village and any afternoons:
 - **She breaks ties in one fixed way.** Where two such routes part, she takes the lane with the lower
   number. That this leads to the place that's first in the alphabet is only tested, for each village.
 - **Gates never cut her off.** Every place always has an open way home. A set of gates is refused
-  just when it would cut a place off or has more than three, and a refusal changes nothing.
+  just when it would cut a place off or has more than three. A refusal changes nothing, and a place
+  that it names would really be cut off. A closed gate can always be opened.
+- **A change to a plan changes nothing else.** Swinging a gate leaves the others and her start alone,
+  moving her leaves the gates alone, and opening them all leaves her where she is.
 - **The notebook's limits always include each lane's true felt length,** on every page of the diary.
-  They're also no wider than the hidings that are left require. Turning them into handfuls and
-  percentages is only tested.
-- **A walk that the notebook was sure of fills the basket.** A step never repeats a lane or takes
-  the walk over its time. Adding up a walk's berries and minutes is only tested.
+  It crosses out just the hidings that would have sent her another way, its limits are no wider than
+  the rest require, and a chance is 0% or 100% only when that's certain. That it begins with every
+  possible hiding is only tested, as are turning limits into handfuls and rounding the other chances.
+- **Tansy won't tell.** Two games in which she went the same ways have the same notebook, diary,
+  forecast, advice from Gran and outlook for a walk, wherever their berries are. The page can also
+  read the puzzle's number and Gran's number of afternoons, which do depend on the berries. That it
+  gives nothing away before the picking, apart from the number in its address, is only tested.
+- **The forecast lists each way that she might go,** once, with the number of hidings that send her
+  along it.
+- **A picking walk's lanes join its places in order,** with no lane twice, and within the village's
+  time. A step is refused only if it would break one of those rules, and for the reason that's given.
+- **The picking gathers just what its lanes hold.** It's called sure just when it fills the basket in
+  every hiding that's left, and then it does fill it. The rosettes follow from that, from the number
+  of afternoons and from whether Gran helped.
+- **The list of walks home has every walk that's allowed,** and no other, with the shortest first.
+  The page's line that searches it to say "You know enough to fill the basket!" is only tested.
+- **The berries never move during a game.** It has no more afternoons than its village allows, and
+  one picking, after which she isn't watched again.
+
+These are checked each time, as the page runs:
+
+- **A puzzle can be won without guessing.** As each is dealt or opened, the page plays it by Gran's
+  advice, and turns it down unless she's sure of a full basket with three afternoons to spare. It's
+  proved that a puzzle which passes can be won in her number of afternoons. That some do pass, and
+  that her number is the first afternoon on which her advice is enough, are only tested.
+- **The walk that ends a game gets home in time, by that village's lanes.** The game checks that as
+  it's handed the walk, and the check is proved to be exact. It also checks that each plan is for its
+  own village, and that there's an afternoon left. Failing either would be a bug, so it panics.
 
 These are only tested:
 
-- The notebook begins with every possible hiding, once each. In the smallest village, her routes and
-  the crossing out are also compared with a slow model.
-- A puzzle can be won without guessing. As each is dealt or opened, the page plays it by Gran's
-  advice, and turns it down unless she's sure of a full basket with three afternoons to spare.
-- The forecast, the rosettes, saving, and all that the page draws and says. Page tests read these
-  back, and compare them with answers that were worked out by hand.
+- All three villages are compared with a slow model: every hiding and every picking walk, and for
+  sample games her routes, the forecast, the crossing out, the handfuls and Gran's number.
+- Old links and saves keep their meaning. Each village's places and lanes are pinned, and so are the
+  berries behind every number. Which puzzles are fair is pinned for all of the smallest village, and
+  for a sample of the others.
+- The page keeps the secret. In each village, two puzzles that send her the same ways are played side
+  by side, and their words, signs, dots, trails and berries are compared until the picking.
+- Saving, how good Gran's advice is, and all that the page draws and says. Page tests read these back,
+  and compare them with answers that were worked out by hand or pinned.
 
 ## Where the brief was silent
 
@@ -54,6 +85,7 @@ These are only tested:
   is allowed after a warning.
 - A lane's chance is its share of the hidings that are left. It doesn't allow for the puzzles that
   are never dealt, which are those that are unfair or too easy.
+- The address has the puzzle's number, so someone who reads the code can work out the berries from it.
 - The browser keeps each village's ten latest games, and its best result. Gates that haven't been
   tried and a walk that's half drawn are lost on a reload.
 
@@ -62,8 +94,10 @@ These are only tested:
 It's all in site/src.
 
 - rules/ has the game, with no vars or views. Start with choice.stet, which says what a cheapest
-  route is, and then plan.stet, notebook.stet and game.stet. The villages are in levels.stet. A
-  puzzle's number is its hiding's place in a list, so changing a village changes its old links.
+  route is, and then plan.stet, notebook.stet and game.stet. picking_rules.stet says what a walk may
+  do, secrecy.stet proves that she won't tell, and model.tests is the slow model. The villages are in
+  levels.stet. A puzzle's number is its hiding's place in a list, so changing a village, or how Gran
+  searches, would change its old links. puzzle.tests is there to notice that.
 - play.stet, outing.stet and library.stet have the page's state, and words.stet has its sentences.
 - map/ draws the village in SVG, and panels/ has the views around it.
 
