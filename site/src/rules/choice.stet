@@ -64,7 +64,11 @@ pub proof fn has_one_choice(
 ) {
   require is_her_choice(village, felt, closed, start, route)
   require is_her_choice(village, felt, closed, start, other)
+  require route.size <= Size.max_items() and other.size <= Size.max_items()
   claim route == other
+
+  // Each is preferred to the other, so they feel the same and each wins the tie.
+  prove is_preferred(felt, route, other) and is_preferred(felt, other, route)
 
   only_one_wins(route, other)
 }

@@ -28,6 +28,7 @@ pub fn forecast(plan: Plan, hidings: [Hiding]) -> List<Way> {
 
   var ways = List<Way>()
   for at, hiding in hidings {
+    // The ways so far are the forecast for the hidings so far.
     invariant are_counted(ways, plan, hidings[..at])
 
     route = plan.route(hiding)
@@ -48,7 +49,7 @@ pub fn tally(edit ways: List<Way>, take route: Route) {
 
 // Each hiding has only one route, and that's listed, so none of them has a route that isn't.
 proof fn unlisted_is_new(ways: [Way], plan: Plan, hidings: [Hiding], route: Route) {
-  require are_counted(ways, plan, hidings)
+  require are_counted(ways, plan, hidings) and route.size <= Size.max_items()
   claim ways.any(way => way.route == route)
     or hidings.count(hiding => plan.sends_her_along(hiding, route)) == 0
 
