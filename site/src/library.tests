@@ -101,6 +101,28 @@ test "a link that makes no sense still opens a game" {
   expect tab.is_visible("Afternoon 1 of 7")
 }
 
+// Puzzle 2 is a hiding that isn't fair, and a number means nothing without its village.
+test "a link to no puzzle says so, and isn't left in the address to be passed on" {
+  tab = open_tab(barn_puzzle)
+  send_from(tab, "School", [])
+  expect tab.texts(css(".notice")) == [""]
+  tab.visit(
+    each("/?village=1&puzzle=2", "/?village=1&puzzle=x", "/?village=9&puzzle=71", "/?puzzle=71")
+  )
+  expect tab.address() == barn_puzzle and tab.count(css(".entry")) == 1
+  expect tab.texts(css(".notice")) == ["That link doesn't lead to a puzzle, so here's another."]
+}
+
+test "Back leads from a friend's link to the very first game" {
+  tab = open_tab("/?village=2")
+  expect tab.texts(css(".notice")) == [""]
+  send_from(tab, "School", [])
+  tab.visit("/?village=2&puzzle=43")
+  send_from(tab, "Barn", [])
+  tab.back()
+  expect tab.attribute("School", "aria-pressed") == "true" and tab.count(css(".entry")) == 1
+}
+
 test "a reload doesn't hide that Gran was asked" {
   tab = open_tab(barn_puzzle)
   tab.click("Ask Gran")
