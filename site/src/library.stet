@@ -60,6 +60,12 @@ fn fresh_game(level: Level) -> Game {
 
 pub live village_number = 1 + (levels.find_where(level => level.name == play.level.name) else 0)
 
+live is_in_address = number_in_address("village") == @village_number
+  and number_in_address("puzzle") == play.game.puzzle.number
+
+// The address is the way back to a game, and the way to pass it on. Every page test checks this.
+tested claim @is_in_address
+
 fn switch_to(take game: Game) {
   keep(game)
   play.begin(game)
