@@ -26,7 +26,7 @@ fn catch_up() {
 
 // The address may name a village and a puzzle, as in ?village=2&puzzle=43.
 pub fn first_game() -> Game {
-  level = linked_level() else last_level()
+  level = linked_level() else return latest_game(last_level())
   linked_game(level) else latest_game(level)
 }
 
@@ -66,10 +66,23 @@ live is_in_address = number_in_address("village") == @village_number
 // The address is the way back to a game, and the way to pass it on. Every page test checks this.
 tested claim @is_in_address
 
+fn set_address() {
+  router.replace("?village={@village_number}&puzzle={play.game.puzzle.number}")
+}
+
+task name_first_game {
+  if @is_in_address { return }
+  if router.query("puzzle") is not none {
+    play.tell("That link doesn't lead to a puzzle, so here's another.")
+  }
+
+  set_address()
+}
+
 fn switch_to(take game: Game) {
   keep(game)
   play.begin(game)
-  router.replace("?village={@village_number}&puzzle={play.game.puzzle.number}")
+  set_address()
 }
 
 pub fn visit(level: Level) {
