@@ -32,6 +32,12 @@ test "nor is a walk carried into a game that's under way" {
   expect tab.count(css(".route")) == 0 and tab.count(css(".picking")) == 0
 }
 
+test "a friend's puzzle is still there after a look at another village" {
+  tab = open_tab(barn_puzzle)
+  click_each(tab, ["Amblewick", "Little Dawdle"])
+  expect tab.address() == barn_puzzle
+}
+
 test "a link doesn't open another village's game that has the same number" {
   tab = open_tab(barn_puzzle)
   send_from(tab, "School", [])
