@@ -1,4 +1,4 @@
-import test_tabs { css, open_blank_tab, open_tab, wait }
+import test_tabs { BrowserTab, css, open_blank_tab, open_tab, wait }
 import ./playing { barn_puzzle, click_each, pips, send_from, solve_barn_puzzle }
 
 with test_tabs
@@ -36,6 +36,36 @@ test "a friend's puzzle is still there after a look at another village" {
   tab = open_tab(barn_puzzle)
   click_each(tab, ["Amblewick", "Little Dawdle"])
   expect tab.address() == barn_puzzle
+}
+
+// The ways to come by a game in Little Dawdle, or to play on in it.
+type Errand = follow_link | deal | watch | reload
+
+fn run(tab: BrowserTab, errand: Errand) {
+  match errand {
+    :follow_link => tab.visit(barn_puzzle)
+    :reload => tab.reload()
+    :deal => {
+      tab.click("New puzzle")
+      if tab.is_visible("Start afresh") { tab.click("Start afresh") }
+    }
+    :watch => {
+      if tab.is_visible("Next afternoon") { tab.click("Next afternoon") }
+      if tab.is_visible("Ask Gran") {
+        click_each(tab, ["Ask Gran", "Send her home", "Skip to the end"])
+      }
+    }
+  }
+}
+
+test "a village is as it was left, however its game was opened, and whatever another tab does" {
+  (tab, other) = (open_tab("/"), open_tab("/"))
+  run(tab, each(Errand.all))
+  run(other, each(Errand.all))
+
+  left = (tab.address(), tab.texts(css(".entry")))
+  click_each(tab, ["Amblewick", "Little Dawdle"])
+  expect (tab.address(), tab.texts(css(".entry"))) == left
 }
 
 test "a link doesn't open another village's game that has the same number" {
