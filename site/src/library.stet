@@ -79,14 +79,17 @@ task name_first_game {
   set_address()
 }
 
-fn switch_to(take game: Game) {
+// The game that's left may have had no move yet, or another tab may have opened a later one.
+fn switch_to(next_game: fn() -> Game) {
+  keep(play.game)
+  game = next_game()
   keep(game)
   play.begin(game)
   set_address()
 }
 
 pub fn visit(level: Level) {
-  if level.name != play.level.name { switch_to(latest_game(level)) }
+  if level.name != play.level.name { switch_to(() => latest_game(level)) }
 }
 
 pub action deal_again() {
@@ -99,5 +102,5 @@ pub action deal_again() {
     }
   }
 
-  switch_to(fresh_game(play.level))
+  switch_to(() => fresh_game(play.level))
 }

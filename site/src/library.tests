@@ -95,7 +95,7 @@ test "a new puzzle asks before it takes the place of one that's under way" {
 // Little Dawdle has under 40 fair puzzles, so chance alone would soon repeat one.
 test "a new puzzle is never one of the last ten" {
   tab = open_tab("/")
-  var dealt = List<Text>()
+  var dealt: List<Text> = [tab.address()]
   for _ in 0..30 {
     tab.click("New puzzle")
     expect not dealt[max(dealt.size - 10, 0)..].has(tab.address())
