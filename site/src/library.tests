@@ -124,6 +124,40 @@ test "two tabs on one puzzle share its afternoons" {
   expect one.count(css(".entry")) == 2 and one.texts(css(".hidings b")) == ["6"]
 }
 
+test "a game isn't wiped when another tab, which has forgotten it, starts the same puzzle" {
+  set_time_limit(120s)
+  (one, other) = (open_tab(barn_puzzle), open_tab("/?village=1&puzzle=71"))
+  solve_barn_puzzle(one)
+  for _ in 0..10 { other.click("New puzzle") }
+  other.visit(barn_puzzle)
+  other.click("Ask Gran")
+  expect one.count(css(".entry")) == 3 and other.count(css(".entry")) == 3
+}
+
+// A tab that's frozen doesn't hear what the others save.
+test "a tab that's behind can't undo a picking, and takes up the finished game" {
+  elsewhere = open_tab(barn_puzzle, browser: "elsewhere")
+  click_each(elsewhere, ["Go picking", "Barn", "Oak", "Home", "Set out", "Chance it"])
+
+  tab = open_tab(barn_puzzle)
+  tab.store(
+    :local,
+    "the-long-way-home",
+    elsewhere.stored(:local, "the-long-way-home"),
+    is_heard: false,
+  )
+  moves: List<List<Str>> = [
+    ["Send her home"],
+    ["Ask Gran"],
+    ["Amblewick", "Little Dawdle"],
+    ["Go picking", "School", "Barn", "Oak", "Home", "Set out", "Chance it"],
+  ]
+  click_each(tab, each(moves))
+  expect tab.is_visible("You picked 3 handfuls, and needed 5.")
+  tab.reload()
+  expect tab.is_visible("You picked 3 handfuls, and needed 5.") and tab.count(css(".earned")) == 0
+}
+
 test "a guess that's being asked about is dropped if another tab finishes first" {
   (one, other) = (open_tab(barn_puzzle), open_tab(barn_puzzle))
   click_each(one, ["Go picking", "Oak", "Home", "Set out"])
