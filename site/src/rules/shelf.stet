@@ -45,7 +45,30 @@ pub fn saved_form(game: Game) -> SavedGame {
   }
 }
 
+fn Shelf.version_of(self, saved: SavedGame) -> SavedGame? {
+  @games.first_where(other => other.village == saved.village and other.puzzle == saved.puzzle)
+}
+
 pub fn Shelf.put(edit self, saved: SavedGame, rosettes_won: Int) {
+  spec before = (old self).version_of(saved)
+
+  // A save never undoes a picking, and never gives afternoons back to a game that's under way.
+  claim if before is some(earlier) and restore(earlier) is not none {
+    @version_of(saved) is some(now)
+      and if earlier.walk is not none {
+        now == earlier
+      } else {
+        now.walk is not none or now.plans.size >= earlier.plans.size
+      }
+  }
+
+  // A new game is saved, and so is each afternoon, and the picking. A damaged save gives way.
+  claim @version_of(saved) == saved
+    or before is some(earlier)
+      and restore(earlier) is not none
+      and (earlier.walk is not none
+        or (saved.walk is none and saved.plans.size <= earlier.plans.size))
+
   @games.retain(other => other.village != saved.village or other.puzzle != saved.puzzle)
   @games.insert(0, saved)
   if @games.count(other => other.village == saved.village) > games_kept_a_village {
