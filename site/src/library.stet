@@ -13,15 +13,18 @@ live slot = storage.slot("the-long-way-home", Shelf {}, on.outside_change: catch
 
 pub live best_rosettes = @slot.value.best
 
+// This may find that another tab has got further, and open that game, so call it last.
 pub fn keep(game: Game) {
   (saved, won) = (saved_form(game), rosettes.won(game).size)
   @slot.change(it => it.put(saved, won))
 }
 
-// Another tab may have played on in this same puzzle.
+// Another tab may have played on in this same puzzle, or begun it again once it was off the shelf.
 fn catch_up() {
   saved = @slot.value.find(play.level, play.game.puzzle.number) else return
-  if saved != saved_form(play.game) and restore(saved) is some(game) { play.begin(game) }
+  ours = saved_form(play.game)
+  if ours.is_further_than(saved) { return keep(play.game) }
+  if saved != ours and restore(saved) is some(game) { play.begin(game) }
 }
 
 // The address may name a village and a puzzle, as in ?village=2&puzzle=43.

@@ -158,6 +158,17 @@ test "a tab that's behind can't undo a picking, and takes up the finished game" 
   expect tab.is_visible("You picked 3 handfuls, and needed 5.") and tab.count(css(".earned")) == 0
 }
 
+test "a tab that's ahead keeps its game when it finds a save that it had missed" {
+  tab = open_tab(barn_puzzle)
+  tab.click("Ask Gran")
+  early = tab.stored(:local, "the-long-way-home")
+  send_from(tab, "School", [])
+  tab.store(:local, "the-long-way-home", early, is_heard: false)
+  send_from(tab, "Barn", ["Home–Oak"])
+  tab.reload()
+  expect tab.count(css(".entry")) == 2 and tab.texts(css(".hidings b")) == ["6"]
+}
+
 test "a guess that's being asked about is dropped if another tab finishes first" {
   (one, other) = (open_tab(barn_puzzle), open_tab(barn_puzzle))
   click_each(one, ["Go picking", "Oak", "Home", "Set out"])

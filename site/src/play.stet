@@ -116,17 +116,17 @@ pub fn ask_gran() {
   }
 
   @game.take_help()
-  library.keep(@game)
   @notice = "“Try it like this, dear,” says Gran."
+  library.keep(@game)
 }
 
 pub fn send_her_home() {
   if not @can_send { return }
   @game.watch(@plan)
-  library.keep(@game)
   @stride = 0.0
   enter(:walking)
   if Window.matches_media("(prefers-reduced-motion: reduce)") { arrive() }
+  library.keep(@game)
 }
 
 task walk_home {
@@ -155,6 +155,6 @@ pub fn go_picking() {
 
 pub fn pick(walk: Walk) {
   @game.pick(walk)
-  library.keep(@game)
   enter(:finished)
+  library.keep(@game)
 }

@@ -45,6 +45,12 @@ pub fn saved_form(game: Game) -> SavedGame {
   }
 }
 
+// Two tabs may have different versions of one game. This says which stands, and a picking is final.
+pub fn SavedGame.is_further_than(self, other: SavedGame) -> Bool {
+  if other.walk is not none { return false }
+  @walk is not none or (@plans.size, @was_helped) > (other.plans.size, other.was_helped)
+}
+
 fn Shelf.version_of(self, saved: SavedGame) -> SavedGame? {
   @games.first_where(other => other.village == saved.village and other.puzzle == saved.puzzle)
 }
@@ -68,6 +74,10 @@ pub fn Shelf.put(edit self, saved: SavedGame, rosettes_won: Int) {
       and restore(earlier) is not none
       and (earlier.walk is not none
         or (saved.walk is none and saved.plans.size <= earlier.plans.size))
+
+  if @version_of(saved) is some(kept) and kept != saved and not saved.is_further_than(kept) {
+    if restore(kept) is not none { return }
+  }
 
   @games.retain(other => other.village != saved.village or other.puzzle != saved.puzzle)
   @games.insert(0, saved)

@@ -39,3 +39,19 @@ test "a village keeps its ten latest games and its best result, and crowds out n
   expect shelf.games_in(dawdle).map(saved => saved.puzzle) == [5, 11, 10, 9, 8, 7, 6, 4, 3, 2]
   expect shelf.games.size == 11 and shelf.best.get("Little Dawdle") == 3
 }
+
+test "of two versions of a game, the one that has got further stays on the shelf" {
+  fresh = SavedGame { village: "Little Dawdle", puzzle: 1 }
+  versions = [
+    SavedGame { ..finished, plans: List.filled(8, finished.plans[0]) },  // This one is damaged.
+    fresh,
+    SavedGame { ..fresh, was_helped: true },
+    SavedGame { ..fresh, plans: finished.plans },
+    SavedGame { ..finished, plans: [] },
+  ]
+  (first, second) = (each(0..5), each(1..5))
+  var shelf = Shelf {}
+  shelf.put(versions[first], 0)
+  shelf.put(versions[second], 0)
+  expect shelf.games == [versions[max(first, second)]]
+}
