@@ -16,3 +16,36 @@ test "a walk that's half drawn outlasts a move in another tab" {
   other.click("Ask Gran")
   expect tab.texts(css(".route")) == ["Barn → Oak"]
 }
+
+// All that can happen in a game that isn't a change to this tab's plan or walk.
+type Aside = diary | lanes | help | refused_press | kept_puzzle | other_asks | other_watches
+
+fn step_aside(tab: BrowserTab, other: BrowserTab, aside: Aside) {
+  match aside {
+    :diary => tab.click(css(".entry"))
+    :lanes => tab.click("Lanes")
+    :help => click_each(tab, ["How to play", "Got it"])
+    :refused_press => click_each(tab, [css(".entry"), "Home", "Church–School"])
+    :kept_puzzle => click_each(tab, ["New puzzle", "Cancel"])
+    :other_asks => click_each(other, ["Next afternoon", "Ask Gran"])
+    :other_watches => send_from(other, "Barn", ["Home–Oak"])
+  }
+}
+
+test "only the player's own changes alter their plan and their walk" {
+  (tab, other) = (open_tab(barn_puzzle), open_tab(barn_puzzle))
+  send_from(tab, "Pond", ["Barn–School", "Pond–School"])
+  other.reload()
+  click_each(tab, ["Go picking", "Barn", "Oak", "Keep watching", "Open all", "Mill", "Home–Mill"])
+  if each(true, false) { tab.click("Go picking") }
+
+  step_aside(tab, other, each(Aside.all))
+  for way_back in ["Next afternoon", "Keep watching"] {
+    if tab.is_visible(way_back) { tab.click(way_back) }
+  }
+
+  expect tab.texts(css(".setup span")) == ["From the Mill, with 1 of 3 gates closed"]
+  expect tab.attribute("Home–Mill", "aria-pressed") == "true"
+  tab.click("Go picking")
+  expect draws(tab, "picking", ["Barn–Oak"])
+}
