@@ -24,7 +24,7 @@ fn catch_up() {
   saved = @slot.value.find(play.level, play.game.puzzle.number) else return
   ours = saved_form(play.game)
   if ours.is_further_than(saved) { return keep(play.game) }
-  if saved != ours and restore(saved) is some(game) { play.begin(game) }
+  if saved != ours and restore(saved) is some(game) { play.catch_up(game) }
 }
 
 // The address may name a village and a puzzle, as in ?village=2&puzzle=43.

@@ -81,6 +81,6 @@ pub action set_out() {
     }
   }
 
-  // Another tab may have moved the game on while the question was open.
+  // Another tab may have finished the game while the question was open.
   if play.stage == :picking { play.pick(chosen) }
 }

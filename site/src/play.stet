@@ -4,7 +4,6 @@ import ./outing
 import ./rules/forecast { forecast }
 import ./rules/game { Afternoon, Findings, Game }
 import ./rules/gran
-import ./rules/levels { Level }
 import ./rules/picking { Walk }
 import ./rules/plan { Plan }
 import ./rules/village { LaneId, PlaceId }
@@ -16,7 +15,7 @@ pub type Stage = planning | walking | looking_back(day: Size) | picking | finish
 
 pub var game = library.first_game()
 pub var stage = first_stage(@game)
-pub var plan = first_plan(@game.level)
+pub var plan = first_plan(@game)
 
 // How many lanes she has walked since she set off.
 var stride = 0.0
@@ -51,10 +50,22 @@ pub live findings: Findings = match @afternoon {
 }
 
 pub fn begin(take next: Game) {
-  @plan = first_plan(next.level)
+  @plan = first_plan(next)
   enter(first_stage(next))
   @game = next
   outing.clear()
+}
+
+// Takes up another tab's version of this game. The plan and the walk are this tab's own, and stay.
+pub fn catch_up(take further: Game) {
+  can_carry_on = match @stage {
+    :planning => further.can_watch()
+    :picking => further.picking is none
+    else => false
+  }
+
+  if not can_carry_on { enter(first_stage(further)) }
+  @game = further
 }
 
 fn first_stage(opened: Game) -> Stage {
@@ -62,9 +73,11 @@ fn first_stage(opened: Game) -> Stage {
   if opened.diary.is_empty() { :planning } else { :looking_back(opened.diary.size - 1) }
 }
 
-fn first_plan(level: Level) -> Plan {
-  school = level.places.find_where(place => place.landmark == :school) else panic("no school")
-  Plan(level.village, school, []) catch _ { panic("a village is all in one piece") }
+fn first_plan(opened: Game) -> Plan {
+  if opened.diary.last() is some(latest) { return latest.plan }
+  school =
+    opened.level.places.find_where(place => place.landmark == :school) else panic("no school")
+  Plan(opened.level.village, school, []) catch _ { panic("a village is all in one piece") }
 }
 
 fn enter(next: Stage) {
@@ -74,42 +87,47 @@ fn enter(next: Stage) {
 
 pub fn tell(message: Str) { @notice = message }
 
-// A change on the map starts from the plan that it shows. Returns false if there's none to change.
-fn resume_planning() -> Bool {
-  if @stage == :walking or @game.picking is not none { return false }
+// A change on the map starts from the plan that it shows. It's none if there's none to change.
+fn plan_on_map() -> Plan? {
+  if @stage == :walking or @game.picking is not none { return none }
   if not @game.can_watch() {
     @notice = "There are no afternoons left."
-    return false
+    return none
   }
 
-  if @afternoon is some(shown) { @plan = shown.plan }
-  enter(:planning)
-  true
+  @afternoon?.plan else @plan
 }
 
-pub fn plan_next_afternoon() { _ = resume_planning() }
+fn set_up(take changed: Plan) {
+  @plan = changed
+  enter(:planning)
+}
+
+pub fn plan_next_afternoon() {
+  if @game.can_watch() { enter(:planning) }
+}
 
 pub fn choose_place(place: PlaceId) {
-  if not resume_planning() { return }
-  if place == @level.village.home {
-    @notice = "She has to start somewhere other than home."
-    return
-  }
-
-  @plan.move_start(place)
+  var changed = plan_on_map() else return
+  if place == @level.village.home { return tell("She has to start somewhere other than home.") }
+  changed.move_start(place)
+  set_up(changed)
 }
 
 pub fn choose_lane(lane: LaneId) {
-  if not resume_planning() { return }
-  @plan.swing_gate(lane) catch refusal { @notice = words.refusal(@level, refusal) }
+  var changed = plan_on_map() else return
+  changed.swing_gate(lane) catch refusal { return tell(words.refusal(@level, refusal)) }
+  set_up(changed)
 }
 
 pub fn open_all_gates() {
-  if resume_planning() { @plan.open_all_gates() }
+  var changed = plan_on_map() else return
+  changed.open_all_gates()
+  set_up(changed)
 }
 
 pub fn ask_gran() {
-  if not resume_planning() { return }
+  if @stage != :planning { return }
   @plan = gran.suggest(@level.village, @game.notebook) else {
     @notice = "Gran can't think of anything that would tell you more."
     return

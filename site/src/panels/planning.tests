@@ -49,3 +49,20 @@ test "only the player's own changes alter their plan and their walk" {
   tab.click("Go picking")
   expect draws(tab, "picking", ["Barn–Oak"])
 }
+
+test "after a reload, the next afternoon starts from the last one's plan" {
+  tab = open_tab(barn_puzzle)
+  send_from(tab, "School", [])
+  send_from(tab, "Barn", ["Home–Oak"])
+  tab.reload()
+  tab.click("Next afternoon")
+  expect tab.texts(css(".setup span")) == ["From the Barn, with 1 of 3 gates closed"]
+}
+
+test "planning stops when another tab spends the last afternoon" {
+  tab = open_tab(barn_puzzle)
+  plans = List.filled(7, `{"start":6,"closed":[]}`).join(",")
+  shelf = `{"games":[{"village":"Little Dawdle","puzzle":1,"plans":[` + plans + "]}]}"
+  tab.store(:local, "the-long-way-home", shelf)
+  expect tab.texts(css(".today button")) == ["Go picking"]
+}
