@@ -66,3 +66,13 @@ test "planning stops when another tab spends the last afternoon" {
   tab.store(:local, "the-long-way-home", shelf)
   expect tab.texts(css(".today button")) == ["Go picking"]
 }
+
+test "the forecast's ways can be read with the keys alone" {
+  tab = open_tab(barn_puzzle)
+  tab.press_in("Pond", "enter")
+  tab.press_in("2 ways", "enter")
+  expect tab.texts(css("dialog li"))
+    == ["Pond → Home, in 70 of 72 hidings", "Pond → Oak → Home, in 2 of 72 hidings"]
+  tab.press("escape")
+  expect tab.count(css("dialog li")) == 0 and tab.is_focused("2 ways")
+}
