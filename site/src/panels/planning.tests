@@ -76,3 +76,27 @@ test "the forecast's ways can be read with the keys alone" {
   tab.press("escape")
   expect tab.count(css("dialog li")) == 0 and tab.is_focused("2 ways")
 }
+
+// A tooltip shows for the keys only on something that takes the focus.
+test "at each stage, whatever a tooltip says can be found out without a pointer" {
+  tab = open_tab(each(barn_puzzle, "/?village=2&puzzle=43"))
+  moves: List<List<Str>> = [
+    ["Lanes"],
+    ["Ask Gran"],
+    ["Send her home"],
+    ["Skip to the end"],
+    ["Next afternoon"],
+    ["Go picking", "Oak", "Home"],
+    ["Set out", "Chance it"],
+  ]
+  for labels in moves {
+    click_each(tab, labels)
+    for_pointer = tab.count(css("[data-tip]:not(button, [tabindex='0'])"))
+    has_list = tab.count(css(".forecast button")) > 0
+    if has_list { tab.press_in(css(".forecast button"), "enter") }
+    listed = tab.texts(css("dialog li"))
+    expect listed.size == for_pointer
+    for line in listed { expect tab.count(css("[data-tip='{line}']")) == 1 }
+    if has_list { tab.press("escape") }
+  }
+}
