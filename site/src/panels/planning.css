@@ -6,3 +6,8 @@
 .shares span:nth-child(3n + 2) { background: var(--berry) }
 .shares span:nth-child(3n) { background: #e39ac0 }
 .shares span:only-child { background: #cfc4b2 }
+.forecast button { font: inherit }
+
+.ways { width: min(620px, 100vw - 16px); max-width: none; background: var(--paper); color: var(--ink) }
+.ways h2 { outline: none }
+.ways li { margin-block: 4px }

@@ -1,6 +1,8 @@
 // Setting up an afternoon.
+import widgets/dialog
 import ../outing
 import ../play
+import ../rules/forecast { Way }
 import ../rules/plan { most_gates }
 import ../words
 import ./picking_day { GoPicking, KnowsEnough }
@@ -43,21 +45,41 @@ pub view Planning() {
 }
 
 view Forecast() {
+  var shows_ways = false
+
   <div class="forecast">
     <div class="shares" aria-hidden="true">
       for i, way in play.ways key i {
-        <span
-          style.flex-grow={way.hidings}
-          data-tip="{words.route(play.level, play.plan.start, way.route)}, in {way.hidings.with_commas()} of {play.findings.hidings_left.with_commas()} hidings"
-        ></span>
+        <span style.flex-grow={way.hidings} data-tip={described(way)}></span>
       }
     </div>
     <p>
       if play.ways.size == 1 {
-        "The notebook already knows which way she'd go. Try another start, or other gates."
+        "The notebook already knows "
+        <button class="link" on.click={@shows_ways = true}>"which way"</button>
+        " she'd go. Try another start, or other gates."
       } else {
-        "She could go {play.ways.size} ways. The more evenly they share this bar, the more you'll learn."
+        "She could go "
+        <button class="link" on.click={@shows_ways = true}>"{play.ways.size} ways"</button>
+        ". The more evenly they share this bar, the more you'll learn."
       }
     </p>
   </div>
+  if @shows_ways { <Ways on.close={@shows_ways = false}/> }
+}
+
+// The bar's tooltips need a pointer, so this has them all for the keys and for a finger.
+view Ways(on.close) {
+  <dialog.Dialog class="light ways" aria-label="The ways that she might go" on.close={on.close()}>
+    <h2 tabindex="-1" autofocus>"The ways that she might go"</h2>
+    <ol>
+      for i, way in play.ways key i { <li>{described(way)}</li> }
+    </ol>
+    <footer><button class="primary" on.click={on.close()}>"Close"</button></footer>
+  </dialog.Dialog>
+}
+
+fn described(way: Way) -> Text {
+  share = "{way.hidings.with_commas()} of {play.findings.hidings_left.with_commas()} hidings"
+  "{words.route(play.level, play.plan.start, way.route)}, in {share}"
 }
