@@ -166,5 +166,7 @@ pub fn Game.pick(edit self, walk: Walk) {
 
 // What there is to know once the secret is out.
 pub fn Picking.revealed(self, village: Village) -> Findings {
+  claim if @secret.size == village.lanes.size { sums_up(result, village, [@secret]) }
+
   findings_of(village, Notebook(@secret.size, [@secret]))
 }

@@ -12,6 +12,12 @@ pub fn Limits.fewest_handfuls(self, lane: Lane) -> Int { lane.minutes - @high }
 
 pub fn Limits.most_handfuls(self, lane: Lane) -> Int { lane.minutes - @low }
 
+// The handfuls that are shown allow for just the felt lengths that the limits do.
+pub proof fn handfuls_match(limits: Limits, lane: Lane, felt: Minutes) {
+  claim (limits.low <= felt <= limits.high)
+    == (limits.fewest_handfuls(lane) <= lane.minutes - felt <= limits.most_handfuls(lane))
+}
+
 pub spec fn are_within(felt: [Minutes], limits: [Limits]) -> Bool {
   felt.size == limits.size
     and every lane in 0..felt.size { limits[lane].low <= felt[lane] <= limits[lane].high }

@@ -14,6 +14,9 @@ pub fn won(game: Game) -> List<Rosette> {
   claim result.has(:swift)
     == (result.has(:sure) and not game.was_helped and game.diary.size <= game.puzzle.par)
 
+  // A village's best result is the size of this list.
+  claim result.size == Rosette.all.count(rosette => result.has(rosette))
+
   picking = game.picking else return []
   if picking.handfuls < game.level.basket { return [] }
   if not picking.was_sure { return [:full] }

@@ -1,5 +1,6 @@
 // Games as they're kept in the browser. Only the player's moves are saved, and they're played again
-// through the rules, so a damaged save can't show anything false.
+// through the rules, so a damaged save can't put a false route or limit in the notebook. The best
+// results are taken on trust.
 import json { Json }
 import ./game { Game }
 import ./levels { Level, levels }
@@ -74,6 +75,14 @@ pub fn Shelf.put(edit self, saved: SavedGame, rosettes_won: Int) {
       and restore(earlier) is not none
       and (earlier.walk is not none
         or (saved.walk is none and saved.plans.size <= earlier.plans.size))
+
+  // Another game is only dropped from the same village, and only if that still has ten.
+  claim every other in old @games {
+    @games.has(other)
+      or (other.village == saved.village
+        and (other.puzzle == saved.puzzle
+          or @games.count(left => left.village == saved.village) >= 10))
+  }
 
   if @version_of(saved) is some(kept) and kept != saved and not saved.is_further_than(kept) {
     if restore(kept) is not none { return }
