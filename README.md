@@ -9,8 +9,8 @@ shorter.
    shows the limits that are left on each lane. If you're stuck, ask Gran.
 3. Before the afternoons run out, plan one walk that ends at home in time and fills the basket.
 
-There are three villages. Games are kept in the browser, and an address such as
-`?village=2&puzzle=43` opens the same puzzle for anyone. Tab, Enter and Space work on the map.
+There are three villages. Games are kept in the browser, and the address, such as
+`?village=2&puzzle=43`, opens the same puzzle for anyone. Tab, Enter and Space work on the map.
 
 It's written in Stet, whose pages are experimental, and has been tried only in Chromium.
 
@@ -18,6 +18,25 @@ It's written in Stet, whose pages are experimental, and has been tried only in C
     stet test
     stet prove
     stet release        # writes the site to site/dist
+
+## Questions for the owner
+
+1. **Should the address hide the berries better?** It has the puzzle's number, and the numbers run in
+   order of the largest patch's lane. In Little Dawdle, 0 to 7 have it on Barn–Oak, 8 to 15 on
+   Barn–Pond, and so on, which a player could notice without reading any code. New links could carry
+   a scrambled number, and old ones would still work. Only a server could hide it from a programmer.
+2. **Should there be a list of kept games?** A village opens its latest game, and the others are
+   reached only by their addresses. So a friend's link takes the place of a game that's under way,
+   which is then found by Back or in the browser's history.
+3. **Should played games outlast unplayed ones?** Ten presses of New puzzle push every other game in
+   that village off the shelf. Its link then starts it afresh, with a new picking and all three
+   rosettes to win. Dropping unplayed games first would keep it longer, but puzzles would repeat sooner.
+4. **Should untried gates and a half-drawn walk be saved?** They're lost on a reload, and on changing
+   village or puzzle. That's a few presses, and saving them means keeping a draft for each tab.
+5. **Should a lane's chance allow for the puzzles that are never dealt?** It's the lane's share of the
+   hidings that are left. Each hedged lane in Little Dawdle starts at 22%, but has berries in from 7
+   to 10 of its 40 puzzles. Counting only those would have the notebook rule out hidings for a reason
+   that the player can't see.
 
 ## The rules that it keeps
 
@@ -34,10 +53,11 @@ say nothing of what the page draws, or of a call that panics or never ends.
   that it names would really be cut off. A closed gate can always be opened.
 - **A change to a plan changes nothing else.** Swinging a gate leaves the others and her start alone,
   moving her leaves the gates alone, and opening them all leaves her where she is.
-- **The notebook's limits always include each lane's true felt length,** on every page of the diary.
-  It crosses out just the hidings that would have sent her another way, its limits are no wider than
-  the rest require, and a chance is 0% or 100% only when that's certain. That it begins with every
-  possible hiding is only tested, as are turning limits into handfuls and rounding the other chances.
+- **The notebook's limits always include each lane's true felt length,** on every page of the diary,
+  and after the picking, when they're exact. So do the same limits as handfuls. It crosses out just
+  the hidings that would have sent her another way, its limits are no wider than the rest require,
+  and a chance is 0% or 100% only when that's certain. That it begins with every possible hiding is
+  only tested, as is rounding the other chances.
 - **Tansy won't tell.** Two games in which she went the same ways have the same notebook, diary,
   forecast, advice from Gran and outlook for a walk, wherever their berries are. The page can also
   read the puzzle's number and Gran's number of afternoons, which do depend on the berries. That it
@@ -52,7 +72,12 @@ say nothing of what the page draws, or of a call that panics or never ends.
 - **The list of walks home has every walk that's allowed,** and no other, with the shortest first.
   The page's line that searches it to say "You know enough to fill the basket!" is only tested.
 - **The berries never move during a game.** It has no more afternoons than its village allows, and
-  one picking, after which she isn't watched again.
+  one picking, after which she isn't watched again. That's for as long as the game is open or kept,
+  since a puzzle that has left the shelf can be begun again.
+- **A save never undoes a picking, or gives afternoons back to a game that's under way,** unless what
+  was kept can't be played back. A new game, a further afternoon and a picking are always taken, and
+  another game is dropped only from a village that still has ten. That a good save can be played
+  back, and that the page saves each move, are only tested.
 
 These are checked each time, as the page runs:
 
@@ -73,6 +98,9 @@ These are only tested:
   for a sample of the others.
 - The page keeps the secret. In each village, two puzzles that send her the same ways are played side
   by side, and their words, signs, dots, trails and berries are compared until the picking.
+- The address names the game that's open, which is checked after every event in every page test.
+- Two tabs share a game, and a village is as it was left. Within a game, only the player's own
+  changes alter their plan and their walk. No tooltip needs a pointer.
 - Saving, how good Gran's advice is, and all that the page draws and says. Page tests read these back,
   and compare them with answers that were worked out by hand or pinned.
 
@@ -83,11 +111,12 @@ These are only tested:
 - An afternoon whose result the notebook already knows can't be spent.
 - The picking walk starts anywhere, and all the gates are open for it. There's only one, and a guess
   is allowed after a warning.
-- A lane's chance is its share of the hidings that are left. It doesn't allow for the puzzles that
-  are never dealt, which are those that are unfair or too easy.
-- The address has the puzzle's number, so someone who reads the code can work out the berries from it.
-- The browser keeps each village's ten latest games, and its best result. Gates that haven't been
-  tried and a walk that's half drawn are lost on a reload.
+- Puzzles that are unfair or too easy are never dealt. A link to one, or to no puzzle at all, says so
+  and opens the latest game, or else a new one.
+- Next afternoon goes back to the player's own plan. A press on the map of an old page starts from
+  that page's plan instead.
+- The browser keeps each village's ten latest games, and its best result. If two tabs differ about a
+  game, the one that has got further stands. Saves aren't proof against someone who edits them.
 
 ## The code
 

@@ -92,7 +92,7 @@ test "a new puzzle asks before it takes the place of one that's under way" {
   expect tab.count(css(".entry")) == 0 and not tab.address().ends_with(barn_puzzle)
 }
 
-// Little Dawdle has under 40 fair puzzles, so chance alone would soon repeat one.
+// Little Dawdle has only 40 fair puzzles, so chance alone would soon repeat one.
 test "a new puzzle is never one of the last ten" {
   tab = open_tab("/")
   var dealt: List<Text> = [tab.address()]
