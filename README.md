@@ -19,25 +19,6 @@ It's written in Stet, whose pages are experimental, and has been tried only in C
     stet prove
     stet release        # writes the site to site/dist
 
-## Questions for the owner
-
-1. **Should the address hide the berries better?** It has the puzzle's number, and the numbers run in
-   order of the largest patch's lane. In Little Dawdle, 0 to 7 have it on Barn–Oak, 8 to 15 on
-   Barn–Pond, and so on, which a player could notice without reading any code. New links could carry
-   a scrambled number, and old ones would still work. Only a server could hide it from a programmer.
-2. **Should there be a list of kept games?** A village opens its latest game, and the others are
-   reached only by their addresses. So a friend's link takes the place of a game that's under way,
-   which is then found by Back or in the browser's history.
-3. **Should played games outlast unplayed ones?** Ten presses of New puzzle push every other game in
-   that village off the shelf. Its link then starts it afresh, with a new picking and all three
-   rosettes to win. Dropping unplayed games first would keep it longer, but puzzles would repeat sooner.
-4. **Should untried gates and a half-drawn walk be saved?** They're lost on a reload, and on changing
-   village or puzzle. That's a few presses, and saving them means keeping a draft for each tab.
-5. **Should a lane's chance allow for the puzzles that are never dealt?** It's the lane's share of the
-   hidings that are left. Each hedged lane in Little Dawdle starts at 22%, but has berries in from 7
-   to 10 of its 40 puzzles. Counting only those would have the notebook rule out hidings for a reason
-   that the player can't see.
-
 ## The rules that it keeps
 
 These are proved, for any village and any afternoons. The proofs are about the code in rules/, and
@@ -115,6 +96,9 @@ These are only tested:
   and opens the latest game, or else a new one.
 - Next afternoon goes back to the player's own plan. A press on the map of an old page starts from
   that page's plan instead.
+- Untried gates and a half-drawn walk aren't saved. They're lost on a reload, and on changing village
+  or puzzle.
+- A lane's chance is its share of the hidings that are left, counting those that are never dealt.
 - The browser keeps each village's ten latest games, and its best result. If two tabs differ about a
   game, the one that has got further stands. Saves aren't proof against someone who edits them.
 
