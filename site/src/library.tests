@@ -248,3 +248,17 @@ test "old saves in the larger villages come back as they were played" {
     "You watched for 1 afternoon. Gran alone needs 5.",
   ]
 }
+
+test "the address names a puzzle by a code, which opens it in another browser" {
+  address = open_tab("/?village=1&puzzle=1").address()
+  expect address.starts_with("/?village=1&code=") and not address.contains("puzzle")
+
+  tab = open_tab(address, browser: "friend")
+  send_from(tab, "School", [])
+  expect tab.texts(css(".route")) == ["School → Barn → Oak → Home"]
+  expect tab.texts(css(".hidings b")) == ["20"]
+  click_each(tab, ["Go picking", "School", "Barn", "Oak", "Home", "Set out", "Chance it"])
+  expect tab.is_visible("You picked 5 handfuls, which just fills the basket.")
+  tab.click("Challenge a friend")
+  expect tab.copied() is some(link) and link.starts_with("http") and link.ends_with(address)
+}
