@@ -3,6 +3,7 @@ import router
 import storage
 import widgets/dialog
 import ./play
+import ./rules/codes { code_of }
 import ./rules/game { Game }
 import ./rules/levels { Level, levels }
 import ./rules/puzzle
@@ -63,15 +64,16 @@ fn fresh_game(level: Level) -> Game {
 
 pub live village_number = 1 + (levels.find_where(level => level.name == play.level.name) else 0)
 
+live code = code_of(play.level, play.game.puzzle.number)
+
+// The open game's link, from the question mark on.
+pub live link: Href = "?village={@village_number}&puzzle={@code}"
+
 live is_in_address = number_in_address("village") == @village_number
-  and number_in_address("puzzle") == play.game.puzzle.number
+  and router.query("puzzle") == @code
 
 // The address is the way back to a game, and the way to pass it on. Every page test checks this.
 tested claim @is_in_address
-
-fn set_address() {
-  router.replace("?village={@village_number}&puzzle={play.game.puzzle.number}")
-}
 
 task name_first_game {
   if @is_in_address { return }
@@ -79,7 +81,7 @@ task name_first_game {
     play.tell("That link doesn't lead to a puzzle, so here's another.")
   }
 
-  set_address()
+  router.replace(@link)
 }
 
 // The game that's left may have had no move yet, or another tab may have opened a later one.
@@ -88,7 +90,7 @@ fn switch_to(next_game: fn() -> Game) {
   game = next_game()
   keep(game)
   play.begin(game)
-  set_address()
+  router.replace(@link)
 }
 
 pub fn visit(level: Level) {

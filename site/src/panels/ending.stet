@@ -47,7 +47,7 @@ pub view Ending() {
 
 fn copy_link() {
   folder = window.location.origin + window.location.pathname
-  link = "{folder}?village={library.village_number}&puzzle={play.game.puzzle.number}"
+  link = "{folder}{library.link}"
   if await Clipboard.write(link) {
     toasts.show("A link to this puzzle is copied.", kind: :success)
   } else {
