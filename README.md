@@ -10,7 +10,7 @@ shorter.
 3. Before the afternoons run out, plan one walk that ends at home in time and fills the basket.
 
 There are three villages. Games are kept in the browser, and the address, such as
-`?village=2&puzzle=43`, opens the same puzzle for anyone. Tab, Enter and Space work on the map.
+`?village=2&code=f75b068a`, opens the same puzzle for anyone. Tab, Enter and Space work on the map.
 
 It's written in Stet, whose pages are experimental, and has been tried only in Chromium.
 
@@ -42,7 +42,7 @@ say nothing of what the page draws, or of a call that panics or never ends.
 - **Tansy won't tell.** Two games in which she went the same ways have the same notebook, diary,
   forecast, advice from Gran and outlook for a walk, wherever their berries are. The page can also
   read the puzzle's number and Gran's number of afternoons, which do depend on the berries. That it
-  gives nothing away before the picking, apart from the number in its address, is only tested.
+  gives nothing away before the picking is only tested.
 - **The forecast lists each way that she might go,** once, with the number of hidings that send her
   along it.
 - **A picking walk's lanes join its places in order,** with no lane twice, and within the village's
@@ -77,6 +77,8 @@ These are only tested:
 - Old links and saves keep their meaning. Each village's places and lanes are pinned, and so are the
   berries behind every number. Which puzzles are fair is pinned for all of the smallest village, and
   for a sample of the others.
+- Every hiding's code is pinned, and leads back to it. With a village's codes sorted, forwards or
+  backwards, at most a quarter of the neighbours have a patch of the same size on the same lane.
 - The page keeps the secret. In each village, two puzzles that send her the same ways are played side
   by side, and their words, signs, dots, trails and berries are compared until the picking.
 - The address names the game that's open, which is checked after every event in every page test.
@@ -94,6 +96,9 @@ These are only tested:
   is allowed after a warning.
 - Puzzles that are unfair or too easy are never dealt. A link to one, or to no puzzle at all, says so
   and opens the latest game, or else a new one.
+- A puzzle has one code, for good. It hides the berries from a player, though not from someone who
+  reads the program. An old link, such as `?village=2&puzzle=43`, opens the same game, and the
+  address then changes to its code. If a link has both, only the code counts.
 - Next afternoon goes back to the player's own plan. A press on the map of an old page starts from
   that page's plan instead.
 - Untried gates and a half-drawn walk aren't saved. They're lost on a reload, and on changing village
@@ -109,8 +114,9 @@ It's all in site/src.
 - rules/ has the game, with no vars or views. Start with choice.stet, which says what a cheapest
   route is, and then plan.stet, notebook.stet and game.stet. picking_rules.stet says what a walk may
   do, secrecy.stet proves that she won't tell, and model.tests is the slow model. The villages are in
-  levels.stet. A puzzle's number is its hiding's place in a list, so changing a village, or how Gran
-  searches, would change its old links. puzzle.tests is there to notice that.
+  levels.stet. A puzzle's number is its hiding's place in a list, and codes.stet scrambles that. So
+  changing a village, the scrambling or how Gran searches would change old links. puzzle.tests and
+  codes.tests are there to notice that.
 - play.stet, outing.stet and library.stet have the page's state, and words.stet has its sentences.
 - map/ draws the village in SVG, and panels/ has the views around it.
 

@@ -3,7 +3,7 @@ import router
 import storage
 import widgets/dialog
 import ./play
-import ./rules/codes { code_of }
+import ./rules/codes { code_of, number_of }
 import ./rules/game { Game }
 import ./rules/levels { Level, levels }
 import ./rules/puzzle
@@ -28,7 +28,7 @@ fn catch_up() {
   if saved != ours and restore(saved) is some(game) { play.catch_up(game) }
 }
 
-// The address may name a village and a puzzle, as in ?village=2&puzzle=43.
+// The address may name a village and a puzzle, as in ?village=2&code=f75b068a.
 pub fn first_game() -> Game {
   level = linked_level() else return latest_game(last_level())
   linked_game(level) else latest_game(level)
@@ -42,9 +42,14 @@ fn last_level() -> Level {
 }
 
 fn linked_game(level: Level) -> Game? {
-  number = try number_in_address("puzzle")
+  number = try linked_number(level)
   if @slot.value.find(level, number) is some(saved) and restore(saved) is some(game) { return game }
   Game(level, try puzzle.numbered(level, number))
+}
+
+// An old link has the puzzle's number, which counts only if there's no code.
+fn linked_number(level: Level) -> Size? {
+  number_of(level, router.query("code") else return number_in_address("puzzle"))
 }
 
 fn number_in_address(name: Str) -> Size? { Size.of(try (try router.query(name)).to_int()) }
@@ -67,17 +72,20 @@ pub live village_number = 1 + (levels.find_where(level => level.name == play.lev
 live code = code_of(play.level, play.game.puzzle.number)
 
 // The open game's link, from the question mark on.
-pub live link: Href = "?village={@village_number}&puzzle={@code}"
+pub live link: Href = "?village={@village_number}&code={@code}"
 
 live is_in_address = number_in_address("village") == @village_number
-  and router.query("puzzle") == @code
+  and router.query("code") == @code
+  and router.query("puzzle") is none
 
 // The address is the way back to a game, and the way to pass it on. Every page test checks this.
 tested claim @is_in_address
 
 task name_first_game {
   if @is_in_address { return }
-  if router.query("puzzle") is not none {
+  is_link = router.query("code") is not none or router.query("puzzle") is not none
+  is_followed = linked_level() is some(level) and linked_number(level) == play.game.puzzle.number
+  if is_link and not is_followed {
     play.tell("That link doesn't lead to a puzzle, so here's another.")
   }
 

@@ -2,7 +2,7 @@
 import test_tabs { BrowserTab, css, open_tab }
 
 // This puzzle has 3 handfuls on Barn–Oak and 2 on Barn–School, and Gran needs 3 afternoons for it.
-pub const barn_puzzle = "/?village=1&puzzle=1"
+pub const barn_puzzle = "/?village=1&code=b0668449"
 
 pub fn send_from(tab: BrowserTab, start: Str, gates: [Str]) {
   tab.click(start)

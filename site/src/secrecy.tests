@@ -30,7 +30,7 @@ fn map_as_drawn(tab: BrowserTab, level: Level) -> List<Text> {
     + [attribute_of(tab, ".tansy", "transform")]
 }
 
-// The screen's first line is left out. It's the address, which has the puzzle's number.
+// The screen's first line is left out. It's the address, which has the puzzle's code.
 fn all_that_shows(tab: BrowserTab, level: Level) -> List<Text> {
   said = tab.screen().lines()[1..].map(line => "{line}")
   forecast = List.filled_by(

@@ -24,3 +24,29 @@ test "codes that look alike don't mean berries that lie alike" {
 
   expect 4 * alike <= coded.size - 1
 }
+
+// It covers the code of every hiding in a village.
+fn fingerprint(village: Size) -> Text {
+  level = levels[village - 1]
+  codes = List.filled_by(all_hidings(level).size, number => code_of(level, number))
+  codec.hex(sha256.sha256(codes.join(" "))).first_bytes(16)
+}
+
+// People have these codes in their links. If this fails, mend the change and not the test.
+test fingerprint {
+  1 => "8bd7ddfcc70b23ad"
+  2 => "8b524e8c98396606"
+  3 => "c861fe13c366e22e"
+}
+
+test "every hiding's code leads back to it" {
+  level = levels[each(0..levels.size)]
+  for number in 0..all_hidings(level).size {
+    expect number_of(level, code_of(level, number)) == number
+  }
+}
+
+test "a code has only one spelling" {
+  expect number_of(levels[0], "b0668449") == 1
+  expect number_of(levels[0], each("B0668449", "b066844", "b066844900", " b0668449", "")) is none
+}
