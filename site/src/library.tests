@@ -103,6 +103,14 @@ test "a new puzzle is never one of the last ten" {
   }
 }
 
+test "a game that's been played outlasts ten new puzzles" {
+  tab = open_tab("/?village=1&puzzle=1")
+  send_from(tab, "School", [])
+  for _ in 0..10 { run(tab, :deal) }
+  tab.visit("/?village=1&puzzle=1")
+  expect tab.texts(css(".hidings b")) == ["20"] and tab.count(css(".entry")) == 1
+}
+
 test "a win is remembered, and can be sent to a friend" {
   tab = open_tab(barn_puzzle)
   solve_barn_puzzle(tab)
