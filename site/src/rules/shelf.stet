@@ -52,6 +52,15 @@ pub fn SavedGame.is_further_than(self, other: SavedGame) -> Bool {
   @walk is not none or (@plans.size, @was_helped) > (other.plans.size, other.was_helped)
 }
 
+spec fn is_untouched(saved: SavedGame) -> Bool {
+  saved.plans.is_empty() and not saved.was_helped and saved.walk is none
+}
+
+// It's another game in the same village, and so one that could make room.
+spec fn is_rival(other: SavedGame, saved: SavedGame) -> Bool {
+  other.village == saved.village and other.puzzle != saved.puzzle
+}
+
 fn Shelf.version_of(self, saved: SavedGame) -> SavedGame? {
   @games.first_where(other => other.village == saved.village and other.puzzle == saved.puzzle)
 }
@@ -82,6 +91,18 @@ pub fn Shelf.put(edit self, saved: SavedGame, rosettes_won: Int) {
       or (other.village == saved.village
         and (other.puzzle == saved.puzzle
           or @games.count(left => left.village == saved.village) >= 10))
+  }
+
+  // A game that's begun never goes while one that isn't could, nor one that's under way while a
+  // finished one could.
+  claim every dropped in old @games {
+    if is_rival(dropped, saved) and not is_untouched(dropped) and not @games.has(dropped) {
+      every left in @games {
+        if is_rival(left, saved) {
+          not is_untouched(left) and (left.walk is none or dropped.walk is not none)
+        }
+      }
+    }
   }
 
   if @version_of(saved) is some(kept) and kept != saved and not saved.is_further_than(kept) {

@@ -40,6 +40,41 @@ test "a village keeps its ten latest games and its best result, and crowds out n
   expect shelf.games.size == 11 and shelf.best.get("Little Dawdle") == 3
 }
 
+type Reached = nothing | help | afternoon | picking
+
+fn game_at(puzzle: Size, reached: Reached) -> SavedGame {
+  fresh = SavedGame { village: "Little Dawdle", puzzle }
+  match reached {
+    :nothing => fresh
+    :help => SavedGame { ..fresh, was_helped: true }
+    :afternoon => SavedGame { ..fresh, plans: finished.plans }
+    :picking => SavedGame { ..fresh, walk: finished.walk }
+  }
+}
+
+// The model has the oldest game first. Each step opens a puzzle, which is new if it isn't kept.
+test "the shelf drops the games that a plain list would" (
+  first: [Reached; 10],
+  steps: List<(u8, Reached)>,
+) {
+  var shelf = Shelf {}, model = List<(Size, Reached)>()
+  all_steps = List.filled_by(10, at => (u8(at), first[at])) + steps
+  for (number, reached) in all_steps {
+    puzzle: Size = number % 16
+    opened = copy model.first_where(game => game.0 == puzzle) else (puzzle, reached)
+    shelf.put(game_at(opened.0, opened.1), 0)
+
+    model.retain(game => game.0 != puzzle)
+    if model.size == 10 {
+      not_begun = model.find_where(game => game.1 == :nothing)
+      _ = model.remove(not_begun else model.find_where(game => game.1 == :picking) else 0)
+    }
+
+    model.push(opened)
+    expect shelf.games == model.reversed().map(game => game_at(game.0, game.1))
+  }
+}
+
 test "of two versions of a game, the one that has got further stays on the shelf" {
   fresh = SavedGame { village: "Little Dawdle", puzzle: 1 }
   versions = [
