@@ -59,6 +59,9 @@ say nothing of what the page draws, or of a call that panics or never ends.
   was kept can't be played back. A new game, a further afternoon and a picking are always taken, and
   another game is dropped only from a village that still has ten. That a good save can be played
   back, and that the page saves each move, are only tested.
+- **A game that's begun is never dropped while one that isn't could go,** nor one that's under way
+  while a finished one could, nor the one that's being saved. That it's the oldest of its kind that
+  goes, that a village keeps no more than ten, and that opening a game saves it, are only tested.
 
 These are checked each time, as the page runs:
 
@@ -104,8 +107,13 @@ These are only tested:
 - Untried gates and a half-drawn walk aren't saved. They're lost on a reload, and on changing village
   or puzzle.
 - A lane's chance is its share of the hidings that are left, counting those that are never dealt.
-- The browser keeps each village's ten latest games, and its best result. If two tabs differ about a
-  game, the one that has got further stands. Saves aren't proof against someone who edits them.
+- The browser keeps ten games for each village, and its best result. A game is begun once it has an
+  afternoon, Gran's help or a picking. To make room, a village drops its oldest game that isn't
+  begun, or else its oldest finished one, or else its oldest under way, and never the one that's
+  being opened or played. The oldest has gone longest since it was opened or played.
+- If two tabs differ about a game, the one that has got further stands. A game that a tab leaves
+  counts as played until then, but if another tab has dropped it, it doesn't come back in place of
+  one that would outlast it. Saves aren't proof against someone who edits them.
 
 ## The code
 

@@ -20,6 +20,12 @@ pub fn keep(game: Game) {
   @slot.change(it => it.put(saved, won))
 }
 
+// Another tab may have opened a later game in this village, or dropped this one.
+fn put_back(game: Game) {
+  (saved, won) = (saved_form(game), rosettes.won(game).size)
+  @slot.change(it => it.put_back(saved, won))
+}
+
 // Another tab may have played on in this same puzzle, or begun it again once it was off the shelf.
 fn catch_up() {
   saved = @slot.value.find(play.level, play.game.puzzle.number) else return
@@ -62,9 +68,9 @@ fn latest_game(level: Level) -> Game {
   fresh_game(level)
 }
 
-fn fresh_game(level: Level) -> Game {
-  recent = @slot.value.games_in(level).map(saved => saved.puzzle)
-  Game(level, puzzle.deal(level, Random.below(1_000_000_000), except: recent))
+fn fresh_game(level: Level, except: [Size] = []) -> Game {
+  kept = @slot.value.games_in(level).map(saved => saved.puzzle)
+  Game(level, puzzle.deal(level, Random.below(1_000_000_000), except: kept + except))
 }
 
 pub live village_number = 1 + (levels.find_where(level => level.name == play.level.name) else 0)
@@ -81,6 +87,8 @@ live is_in_address = number_in_address("village") == @village_number
 // The address is the way back to a game, and the way to pass it on. Every page test checks this.
 tested claim @is_in_address
 
+task keep_first_game { keep(play.game) }
+
 task name_first_game {
   if @is_in_address { return }
   is_link = router.query("code") is not none or router.query("puzzle") is not none
@@ -92,9 +100,8 @@ task name_first_game {
   router.replace(@link)
 }
 
-// The game that's left may have had no move yet, or another tab may have opened a later one.
 fn switch_to(next_game: fn() -> Game) {
-  keep(play.game)
+  put_back(play.game)
   game = next_game()
   keep(game)
   play.begin(game)
@@ -115,5 +122,5 @@ pub action deal_again() {
     }
   }
 
-  switch_to(() => fresh_game(play.level))
+  switch_to(() => fresh_game(play.level, except: [play.game.puzzle.number]))
 }

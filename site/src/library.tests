@@ -1,5 +1,8 @@
+import json
 import test_tabs { BrowserTab, css, open_blank_tab, open_tab, wait }
-import ./playing { barn_puzzle, click_each, pips, send_from, solve_barn_puzzle }
+import ./playing {
+  barn_puzzle, click_each, open_with_ten_begun, pips, send_from, solve_barn_puzzle,
+}
 
 with test_tabs
 
@@ -104,11 +107,44 @@ test "a new puzzle is never one of the last ten" {
 }
 
 test "a game that's been played outlasts ten new puzzles" {
+  set_time_limit(120s)
   tab = open_tab("/?village=1&puzzle=1")
   send_from(tab, "School", [])
   for _ in 0..10 { run(tab, :deal) }
   tab.visit("/?village=1&puzzle=1")
   expect tab.texts(css(".hidings b")) == ["20"] and tab.count(css(".entry")) == 1
+}
+
+fn kept_puzzles(tab: BrowserTab) -> List<Size> {
+  text = tab.stored(:local, "the-long-way-home") else panic("nothing is kept")
+  json.decode<Shelf>(text).games.map(saved => saved.puzzle)
+}
+
+test "a full village drops its finished game, and then the one that was just dealt" {
+  tab = open_with_ten_begun()
+  run(tab, :deal)
+  dealt = kept_puzzles(tab)[0]
+  expect kept_puzzles(tab)[1..] == [0, 3, 5, 7, 10, 12, 13, 16, 17]
+  expect tab.attribute("Little Dawdle", "aria-description") == "3 of 3 rosettes won"
+
+  run(tab, :deal)
+  expect not kept_puzzles(tab).has(dealt)
+  expect kept_puzzles(tab)[1..] == [0, 3, 5, 7, 10, 12, 13, 16, 17]
+}
+
+test "a game that's only opened, by its link, is no longer the oldest" {
+  tab = open_with_ten_begun()
+  tab.visit("/?village=1&puzzle=17")
+  expect kept_puzzles(tab) == [17, 0, 3, 5, 7, 10, 12, 13, 1, 16]
+}
+
+test "leaving a game that isn't begun costs no begun one, though another tab has dropped it" {
+  (tab, other) = (open_with_ten_begun(), open_blank_tab())
+  tab.visit("/?village=1&puzzle=71")
+  other.visit(barn_puzzle)
+  send_from(other, "School", [])
+  tab.click("Amblewick")
+  expect kept_puzzles(tab)[1..] == [1, 0, 3, 5, 7, 10, 12, 13, 16, 17]
 }
 
 test "a win is remembered, and can be sent to a friend" {
@@ -133,12 +169,10 @@ test "two tabs on one puzzle share its afternoons" {
 }
 
 test "a game isn't wiped when another tab, which has forgotten it, starts the same puzzle" {
-  set_time_limit(120s)
   (one, other) = (open_tab(barn_puzzle), open_tab("/?village=1&puzzle=71"))
   solve_barn_puzzle(one)
-  for _ in 0..10 { other.click("New puzzle") }
+  other.store(:local, "the-long-way-home", none)
   other.visit(barn_puzzle)
-  other.click("Ask Gran")
   expect one.count(css(".entry")) == 3 and other.count(css(".entry")) == 3
 }
 

@@ -22,7 +22,8 @@ pub data SavedGame {
   walk: SavedWalk? = none,
 }
 
-// The game that was played last comes first. `best` is the most rosettes won in each village.
+// The game that was opened or played last comes first. `best` is the most rosettes won in each
+// village.
 pub data Shelf { games: List<SavedGame> = [], best: Map<Text, Int> = Map() }
 
 pub SavedPlan is Json
@@ -50,6 +51,15 @@ pub fn saved_form(game: Game) -> SavedGame {
 pub fn SavedGame.is_further_than(self, other: SavedGame) -> Bool {
   if other.walk is not none { return false }
   @walk is not none or (@plans.size, @was_helped) > (other.plans.size, other.was_helped)
+}
+
+pub fn SavedGame.is_begun(self) -> Bool {
+  not @plans.is_empty() or @was_helped or @walk is not none
+}
+
+// A full village drops the oldest of the games that are worth least.
+fn SavedGame.worth(self) -> Int {
+  if not @is_begun() { 0 } else if @walk is not none { 1 } else { 2 }
 }
 
 spec fn is_untouched(saved: SavedGame) -> Bool {
@@ -105,17 +115,43 @@ pub fn Shelf.put(edit self, saved: SavedGame, rosettes_won: Int) {
     }
   }
 
-  if @version_of(saved) is some(kept) and kept != saved and not saved.is_further_than(kept) {
-    if restore(kept) is not none { return }
-  }
+  // The game that's being opened or played is never the one to go, and becomes the latest.
+  claim @games.first() == @version_of(saved) and not @games.is_empty()
 
+  further = @further_version(saved)
   @games.retain(other => other.village != saved.village or other.puzzle != saved.puzzle)
-  @games.insert(0, saved)
-  if @games.count(other => other.village == saved.village) > games_kept_a_village {
-    _ = @games.remove(@games.find_last_where(other => other.village == saved.village) else never)
+  @make_room(saved.village)
+  @games.insert(0, further else saved)
+  if further is none {
+    @best[saved.village] = max(@best.get(saved.village) else 0, rosettes_won)
+  }
+}
+
+// Puts back a game that the player is leaving. Another tab may have dropped it, and then it only
+// takes the place of one that would have gone sooner.
+pub fn Shelf.put_back(edit self, saved: SavedGame, rosettes_won: Int) {
+  claim if not is_untouched(saved) and saved.walk is none { @version_of(saved) is not none }
+  claim every dropped in old @games {
+    if is_rival(dropped, saved) and not is_untouched(dropped) and not @games.has(dropped) {
+      not is_untouched(saved) and (saved.walk is none or dropped.walk is not none)
+    }
   }
 
-  @best[saved.village] = max(@best.get(saved.village) else 0, rosettes_won)
+  dearer = @games.count(kept => kept.village == saved.village and kept.worth() > saved.worth())
+  if dearer < games_kept_a_village { @put(saved, rosettes_won) }
+}
+
+// The kept version of this game, if that's the one that stands.
+fn Shelf.further_version(self, saved: SavedGame) -> SavedGame? {
+  kept = copy try @version_of(saved)
+  if kept == saved or saved.is_further_than(kept) or restore(kept) is none { none } else { kept }
+}
+
+fn Shelf.make_room(edit self, village: Str) {
+  if @games.count(kept => kept.village == village) < games_kept_a_village { return }
+  least = @games.filter(kept => kept.village == village).map(kept => kept.worth()).min() else never
+  oldest = @games.find_last_where(kept => kept.village == village and kept.worth() == least)
+  _ = @games.remove(oldest else never)
 }
 
 pub fn Shelf.games_in(self, level: Level) -> List<SavedGame> {
