@@ -48,10 +48,7 @@ fn run(tab: BrowserTab, errand: Errand) {
   match errand {
     :follow_link => tab.visit(barn_puzzle)
     :reload => tab.reload()
-    :deal => {
-      tab.click("New puzzle")
-      if tab.is_visible("Start afresh") { tab.click("Start afresh") }
-    }
+    :deal => playing.deal_again(tab)
     :watch => {
       if tab.is_visible("Next afternoon") { tab.click("Next afternoon") }
       if tab.is_visible("Ask Gran") {
@@ -110,7 +107,7 @@ test "a game that's been played outlasts ten new puzzles" {
   set_time_limit(120s)
   tab = open_tab("/?village=1&puzzle=1")
   send_from(tab, "School", [])
-  for _ in 0..10 { run(tab, :deal) }
+  for _ in 0..10 { playing.deal_again(tab) }
   tab.visit("/?village=1&puzzle=1")
   expect tab.texts(css(".hidings b")) == ["20"] and tab.count(css(".entry")) == 1
 }
@@ -122,12 +119,12 @@ fn kept_puzzles(tab: BrowserTab) -> List<Size> {
 
 test "a full village drops its finished game, and then the one that was just dealt" {
   tab = open_with_ten_begun()
-  run(tab, :deal)
+  playing.deal_again(tab)
   dealt = kept_puzzles(tab)[0]
   expect kept_puzzles(tab)[1..] == [0, 3, 5, 7, 10, 12, 13, 16, 17]
   expect tab.attribute("Little Dawdle", "aria-description") == "3 of 3 rosettes won"
 
-  run(tab, :deal)
+  playing.deal_again(tab)
   expect not kept_puzzles(tab).has(dealt)
   expect kept_puzzles(tab)[1..] == [0, 3, 5, 7, 10, 12, 13, 16, 17]
 }
