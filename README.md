@@ -10,7 +10,8 @@ shorter.
 3. Before the afternoons run out, plan one walk that ends at home in time and fills the basket.
 
 There are three villages. Games are kept in the browser, and the address, such as
-`?village=2&code=f75b068a`, opens the same puzzle for anyone. Tab, Enter and Space work on the map.
+`?village=2&code=f75b068a`, opens the same puzzle for anyone. "Your games" leads back to a village's
+other games. Tab, Enter and Space work on the map.
 
 It's written in Stet, whose pages are experimental, and has been tried only in Chromium.
 
@@ -40,7 +41,8 @@ say nothing of what the page draws, or of a call that panics or never ends.
   and a chance is 0% or 100% only when that's certain. That it begins with every possible hiding is
   only tested, as is rounding the other chances.
 - **Tansy won't tell.** Two games in which she went the same ways have the same notebook, diary,
-  forecast, advice from Gran and outlook for a walk, wherever their berries are. The page can also
+  forecast, advice from Gran and outlook for a walk, wherever their berries are. Until a picking,
+  they have the same figures for Your games too, unless Gran helped in just one. The page can also
   read the puzzle's number and Gran's number of afternoons, which do depend on the berries. That it
   gives nothing away before the picking is only tested.
 - **The forecast lists each way that she might go,** once, with the number of hidings that send her
@@ -85,6 +87,7 @@ These are only tested:
 - The page keeps the secret. In each village, two puzzles that send her the same ways are played side
   by side, and their words, signs, dots, trails and berries are compared until the picking.
 - The address names the game that's open, which is checked after every event in every page test.
+- Your games leads back to a begun game, whatever took its place, by a pointer, the keys or a finger.
 - Two tabs share a game, and a village is as it was left. Within a game, only the player's own
   changes alter their plan and their walk. No tooltip needs a pointer.
 - Saving, how good Gran's advice is, and all that the page draws and says. Page tests read these back,
@@ -111,6 +114,9 @@ These are only tested:
   afternoon, Gran's help or a picking. To make room, a village drops its oldest game that isn't
   begun, or else its oldest finished one, or else its oldest under way, and never the one that's
   being opened or played. The oldest has gone longest since it was opened or played.
+- Your games has the open game, and then the village's others, latest first. Their figures come from
+  playing each save back, in a worker, which takes a few seconds for a full list in Long Tarrying. A
+  row can be pressed meanwhile. A save that can't be played back says so, and can't be opened.
 - If two tabs differ about a game, the one that has got further stands. A game that a tab leaves
   counts as played until then, but if another tab has dropped it, it doesn't come back in place of
   one that would outlast it. Saves aren't proof against someone who edits them.
@@ -131,5 +137,6 @@ It's all in site/src.
 It uses Stet's look, data table, tabs, dialogs, toasts, tooltips and icons. It leaves out
 extra/zoomable, since a double click there zooms, and here it's a gate that's closed and opened
 again. The map fits a phone, and the browser's own pinch still works. It has no shortcuts, so it
-doesn't use that widget. A refused move is explained above the map and not in a toast, so that the
+doesn't use that widget. Your games is a list of buttons in a dialog, like the diary, and not a data
+table or a menu: it has no columns to sort, and ten rows need most of a phone's screen. A refused move is explained above the map and not in a toast, so that the
 next press clears it.

@@ -1,14 +1,16 @@
 // Which game is open, and keeping each one for next time.
 import router
 import storage
+import worker
 import widgets/dialog
 import ./play
 import ./rules/codes { code_of, number_of }
 import ./rules/game { Game }
 import ./rules/levels { Level, levels }
+import ./rules/progress { Progress, played_back }
 import ./rules/puzzle
 import ./rules/rosettes
-import ./rules/shelf { Shelf, restore, saved_form }
+import ./rules/shelf { SavedGame, Shelf, restore, saved_form }
 
 live slot = storage.slot("the-long-way-home", Shelf {}, on.outside_change: catch_up())
 
@@ -116,11 +118,37 @@ pub action deal_again() {
   skip if running
 
   if play.game.picking is none and not play.game.diary.is_empty() {
-    detail = "The berries will move, and you'll start a fresh notebook."
-    if not await dialog.confirm("Give up on this one?", detail: detail, accept: "Start afresh") {
+    detail = "This game stays in Your games, and you'll start a fresh notebook."
+    if not await dialog.confirm("Try a new puzzle?", detail: detail, accept: "Start afresh") {
       return
     }
   }
 
   switch_to(() => fresh_game(play.level, except: [play.game.puzzle.number]))
+}
+
+// The latest comes first.
+pub live other_games =
+  @slot.value.games_in(play.level).filter(saved => saved.puzzle != play.game.puzzle.number)
+
+pub fn reopen(saved: SavedGame) {
+  game = restore(saved) else return play.tell("That game's save is damaged.")
+  switch_to(() => game)
+  catch_up()  // The list may have missed another tab's save.
+}
+
+var progress_of = Map<SavedGame, Progress>()
+
+pub fn known_progress(saved: SavedGame) -> Progress? {
+  if saved.is_begun() { @progress_of.get(saved) } else { :not_begun }
+}
+
+// Playing back a game in the largest village takes half a second, so a list of nine would hold up
+// the page for a long time without a worker.
+pub action work_out_progress(saved: SavedGame) {
+  skip if running for saved
+
+  if known_progress(saved) is not none { return }
+  found = await worker.run(() => played_back(saved)) else played_back(saved)
+  @progress_of[saved] = found
 }

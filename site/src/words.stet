@@ -4,6 +4,7 @@ import ./rules/game { Afternoon, Game, Picking }
 import ./rules/levels { Level }
 import ./rules/picking { Misstep, Prospect, Walk }
 import ./rules/plan { Refusal, most_gates }
+import ./rules/progress { Progress }
 import ./rules/village { LaneId, PlaceId }
 
 pub fn handfuls(count: Int) -> Text { count.with_noun("handful", "handfuls") }
@@ -92,4 +93,17 @@ pub fn pace(game: Game) -> Text {
   watched = game.diary.size.with_noun("afternoon", "afternoons")
   help = if game.was_helped { ", with Gran's help" } else { "" }
   "You watched for {watched}{help}. Gran alone needs {game.puzzle.par}."
+}
+
+pub fn game_progress(level: Level, reached: Progress) -> Text {
+  match reached {
+    :not_begun => "Not begun"
+    :under_way(spent, left) => {
+      hidings = if left == 1 { "1 hiding" } else { "{left.with_commas()} hidings" }
+      "{spent} of {level.afternoons} afternoons, {hidings} left"
+    }
+    :finished(0) => "Finished, with no rosettes"
+    :finished(won) => "Finished, with {won.with_noun("rosette", "rosettes")}"
+    :damaged => "This game's save is damaged"
+  }
 }

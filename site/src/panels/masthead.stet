@@ -4,8 +4,10 @@ import ../library
 import ../play
 import ../rules/levels { levels }
 import ./help { Help }
+import ./your_games { YourGames }
 
 pub view Masthead() {
+  var shows_games = false
   var shows_help = false
 
   <header>
@@ -30,10 +32,14 @@ pub view Masthead() {
       <button class="ghost" aria-label="New puzzle" on.click={library.deal_again()}>
         <Icon name={icons.shuffle}/><span class="wide-only">"New puzzle"</span>
       </button>
+      <button class="ghost" aria-label="Your games" on.click={@shows_games = true}>
+        <Icon name={icons.library_big}/><span class="wide-only">"Your games"</span>
+      </button>
       <button class="ghost" aria-label="How to play" on.click={@shows_help = true}>
         <Icon name={icons.circle_help}/><span class="wide-only">"How to play"</span>
       </button>
     </div>
   </header>
+  if @shows_games { <YourGames on.close={@shows_games = false}/> }
   if @shows_help { <Help on.close={@shows_help = false}/> }
 }

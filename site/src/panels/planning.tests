@@ -18,7 +18,15 @@ test "a walk that's half drawn outlasts a move in another tab" {
 }
 
 // All that can happen in a game that isn't a change to this tab's plan or walk.
-type Aside = diary | lanes | help | refused_press | kept_puzzle | other_asks | other_watches
+type Aside =
+  | diary
+  | lanes
+  | help
+  | refused_press
+  | kept_puzzle
+  | kept_game
+  | other_asks
+  | other_watches
 
 fn step_aside(tab: BrowserTab, other: BrowserTab, aside: Aside) {
   match aside {
@@ -27,6 +35,7 @@ fn step_aside(tab: BrowserTab, other: BrowserTab, aside: Aside) {
     :help => click_each(tab, ["How to play", "Got it"])
     :refused_press => click_each(tab, [css(".entry"), "Home", "Church–School"])
     :kept_puzzle => click_each(tab, ["New puzzle", "Cancel"])
+    :kept_game => click_each(tab, ["Your games", css("[aria-current]")])
     :other_asks => click_each(other, ["Next afternoon", "Ask Gran"])
     :other_watches => send_from(other, "Barn", ["Home–Oak"])
   }

@@ -1,5 +1,7 @@
-import test_tabs { BrowserTab, css, open_tab, wait }
-import ../playing { barn_puzzle, click_each, deal_again, send_from }
+import test_tabs { BrowserTab, css, open_blank_tab, open_tab, wait }
+import ../playing {
+  barn_puzzle, click_each, deal_again, open_with_ten_begun, send_from, solve_barn_puzzle,
+}
 
 with test_tabs
 
@@ -58,4 +60,100 @@ test "whatever takes a begun game's place, the page alone leads back to it, as i
   tab.click(row(2))
   expect tab.address() == barn_puzzle
   expect tab.texts(css(".today h2, .report p, .entry, .hidings")) == left
+}
+
+test "after thirty new puzzles, the game that was played is the last of ten" {
+  set_time_limit(240s)
+  tab = open_tab(barn_puzzle)
+  send_from(tab, "School", [])
+  for _ in 0..30 { deal_again(tab) }
+  expect list_games(tab)
+    == ["Not begun Open now"]
+      + List<Text>.filled(8, "Not begun")
+      + ["1 of 7 afternoons, 20 hidings left"]
+  tab.click(row(10))
+  expect tab.texts(css(".entry b")) == ["School → Barn → Oak → Home"]
+}
+
+test "a row gives its own game's rosettes, and another village's games aren't listed" {
+  tab = open_with_ten_begun()
+  expect list_games(tab)[7] == "Finished, with 3 rosettes"
+  tab.click(row(8))
+  expect tab.is_visible("Jam for tea!")
+
+  tab.visit("/?village=1&puzzle=0")
+  click_each(tab, ["Go picking", "Pond", "Barn", "Oak", "Home", "Set out", "Chance it"])
+  expect list_games(tab)[..2] == ["Finished, with 1 rosette Open now", "Finished, with 3 rosettes"]
+  click_each(tab, ["Close", "Amblewick"])
+  expect list_games(tab) == ["Not begun Open now"]
+  tab.click("Close")
+  tab.click("Ask Gran")
+  expect list_games(tab) == ["0 of 10 afternoons, 1,872 hidings left Open now"]
+}
+
+test "the open game's row waits until she's home, and isn't set back by an old page" {
+  tab = open_tab(barn_puzzle)
+  tab.click("Send her home")
+  expect list_games(tab) == ["1 of 7 afternoons, 72 hidings left Open now"]
+  wait(3s)
+  expect tab.texts(css(".games li")) == ["1 of 7 afternoons, 20 hidings left Open now"]
+
+  tab.click("Close")
+  send_from(tab, "Barn", ["Home–Oak"])
+  send_from(tab, "School", ["Barn–Oak", "Pond–School"])
+  tab.click(css(".entry", showing: "with no gates closed"))
+  expect list_games(tab) == ["3 of 7 afternoons, 1 hiding left Open now"]
+}
+
+test "a row follows another tab's moves, and opens on those that the list missed" {
+  (tab, other) = (open_tab("/?village=1&puzzle=71"), open_tab(barn_puzzle))
+  expect list_games(tab) == ["Not begun Open now", "Not begun"]
+  send_from(other, "School", [])
+  wait(1s)
+  expect tab.texts(row(2)) == ["1 of 7 afternoons, 20 hidings left"]
+
+  other.close()
+  elsewhere = open_tab(barn_puzzle, browser: "elsewhere")
+  solve_barn_puzzle(elsewhere)
+  further = elsewhere.stored(:local, "the-long-way-home")
+  tab.store(:local, "the-long-way-home", further, is_heard: false)
+  tab.click(row(2))
+  expect tab.count(css(".entry")) == 3
+}
+
+test "a damaged save is listed, but can't be opened" {
+  tab = open_blank_tab()
+  damaged = `{"games":[{"village":"Little Dawdle","puzzle":3,"plans":[{"start":99,"closed":[]}]}]}`
+  tab.store(:local, "the-long-way-home", damaged)
+  tab.visit(barn_puzzle)
+  expect list_games(tab)[1] == "This game's save is damaged" and tab.is_disabled(row(2))
+}
+
+test "New puzzle says that the game stays in the list" {
+  tab = open_tab(barn_puzzle)
+  send_from(tab, "School", [])
+  tab.click("New puzzle")
+  expect tab.texts(css("dialog")) == [
+    "Try a new puzzle? This game stays in Your games, and you'll start a fresh notebook. Cancel Start afresh",
+  ]
+}
+
+test "a game can be opened with the keys alone" {
+  tab = open_tab(barn_puzzle)
+  deal_again(tab)
+  tab.press_in("Your games", "enter")
+  for key in ["tab", "tab", "enter"] { tab.press(key) }
+  expect tab.address() == barn_puzzle and tab.is_focused("Your games")
+}
+
+test "on a phone, a full list fits, and a finger opens its last game" {
+  tab = open_with_ten_begun()
+  tab.resize(360, 740)
+  tab.tap("Your games")
+  wait(1s)
+  box = tab.bounding_box(css("dialog"))
+  expect box.x >= 0.0 and box.x + box.width <= 360.0 and box.y + box.height <= 740.0
+  expect not tab.overflows_horizontally(css("html, dialog"))
+  tab.tap(row(10))
+  expect tab.address() == open_tab("/?village=1&puzzle=17", browser: "friend").address()
 }

@@ -5,6 +5,7 @@ part of game
 import ./forecast { forecast }
 import ./gran
 import ./picking { is_allowed }
+import ./progress { progress }
 
 // Each afternoon was set up alike, and she took the same lanes.
 pub spec fn went_the_same_ways(diary: [Afternoon], other: [Afternoon]) -> Bool {
@@ -22,6 +23,9 @@ pub proof fn keeps_her_secret(one: Game, other: Game, plan: Plan, walk: Walk) {
   claim gran.suggest(one.level.village, one.notebook)
     == gran.suggest(other.level.village, other.notebook)
   claim walk.prospect(one.level, one.notebook) == walk.prospect(other.level, other.notebook)
+  claim if one.picking is none and other.picking is none and one.was_helped == other.was_helped {
+    progress(one) == progress(other)
+  }
 
   // The same ways leave the same hidings on each day, and those can be summed up in only one way.
   hidings = all_hidings(one.level)

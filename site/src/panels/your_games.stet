@@ -1,0 +1,58 @@
+// The games that this village keeps.
+import icons { Icon }
+import widgets/dialog
+import ../library
+import ../play
+import ../rules/progress { Progress, progress }
+import ../rules/shelf { SavedGame }
+import ../words
+
+pub view YourGames(on.close) {
+  // The notebook waits until she's home, and so does this.
+  live open_progress: Progress = if play.stage == :walking {
+    :under_way(play.game.diary.size, play.findings.hidings_left)
+  } else {
+    progress(play.game)
+  }
+
+  fn choose(saved: SavedGame) {
+    library.reopen(saved)
+    on.close()
+  }
+
+  <dialog.Dialog class="light your-games" aria-label="Your games" on.close={on.close()}>
+    <h2 tabindex="-1" autofocus>"Your games in {play.level.name}"</h2>
+    <ol class="games">
+      <li>
+        <button class="plain" aria-current="true" on.click={on.close()}>
+          <span>{words.game_progress(play.level, @open_progress)}</span>
+          " "
+          <span class="badge primary">"Open now"</span>
+        </button>
+      </li>
+      for saved in library.other_games key saved.puzzle {
+        <li><KeptGame saved={saved} on.press={choose(saved)}/></li>
+      }
+    </ol>
+    <footer><button class="primary" on.click={on.close()}>"Close"</button></footer>
+  </dialog.Dialog>
+}
+
+view KeptGame(saved: SavedGame, on.press) {
+  live known = library.known_progress(saved)
+
+  task find_out {
+    restart on saved
+
+    library.work_out_progress(saved)
+  }
+
+  <button class="plain" disabled={@known == :damaged} on.click={on.press()}>
+    if @known is some(known) {
+      {words.game_progress(play.level, known)}
+    } else {
+      <span class="muted">"Reading the diary…"</span>
+    }
+    <Icon name={icons.chevron_right}/>
+  </button>
+}
