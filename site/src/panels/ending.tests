@@ -74,3 +74,13 @@ test "a finished game can be read, but not changed" {
   tab.click("Back to the basket")
   expect tab.is_visible("Jam for tea!")
 }
+
+test "the walk that would have filled the basket has its own look, which the key explains" {
+  tab = open_tab(barn_puzzle)
+  click_each(tab, ["Go picking", "Pond", "Home", "Set out", "Chance it"])
+  expect tab.is_visible("You picked 0 handfuls, and needed 5.") and draws(tab, "passed-up", [])
+  expect draws(tab, "better-walk", ["Barn–School", "Barn–Oak", "Home–Oak"])
+  tab.click("How to play")
+  expect tab.texts(css("dialog .key li:has(.better)"))
+    == ["After a short basket, this is a walk that would have filled it."]
+}
