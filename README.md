@@ -100,6 +100,7 @@ These are only tested:
 - An afternoon whose result the notebook already knows can't be spent.
 - The picking walk starts anywhere, and all the gates are open for it. There's only one, and a guess
   is allowed after a warning.
+- After a short basket, the map marks all of the shortest walk that would have filled it, in orange.
 - Puzzles that are unfair or too easy are never dealt. A link to one, or to no puzzle at all, says so
   and opens the latest game, or else a new one.
 - A puzzle has one code, for good. It hides the berries from a player, though not from someone who

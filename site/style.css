@@ -8,6 +8,7 @@
   --berry: #55215f;
   --trail: #c2267d;
   --passed-up: #3566a8;
+  --better-walk: #e07b00;
   --gate: #e8583c;
   --rule: #e2d5b8;
   --button: #efe3c6;

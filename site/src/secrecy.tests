@@ -9,7 +9,7 @@ with test_tabs
 // All the elements, whether or not they show, and then each kind that depends on the game.
 const counted = [
   "*", ".tree", ".pip", ".certain", ".handful", ".narrowed", ".closed", ".footprints", ".trail",
-  ".passed-up", ".picking", ".picked", ".possible", ".primary", ".good-news",
+  ".passed-up", ".better-walk", ".picking", ".picked", ".possible", ".primary", ".good-news",
 ]
 
 fn attribute_of(tab: BrowserTab, selector: Str, name: Str) -> Text {

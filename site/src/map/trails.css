@@ -4,3 +4,4 @@ path { fill: none; stroke-linecap: round }
 .trail { stroke: var(--trail); stroke-width: 9 }
 .passed-up { stroke: var(--passed-up); stroke-width: 4.5; stroke-dasharray: 9 10 }
 .picking { stroke: var(--berry); stroke-width: 10 }
+.better-walk { stroke: var(--better-walk); stroke-width: 5.5 }

@@ -1,5 +1,7 @@
 // Routes that are drawn along the lanes.
+import ../rules/detour { quickest_route }
 import ../rules/forecast { Way }
+import ../rules/game { Afternoon }
 import ../rules/levels { Level }
 import ../rules/village { LaneId, PlaceId }
 import ./geometry { curve, curve_from }
@@ -42,10 +44,17 @@ pub view PickingTrail(level: Level, route: [LaneId]) {
   }
 }
 
-// The lanes of another route, apart from those that were taken anyway.
-pub view PassedUp(level: Level, route: [LaneId], taken: [LaneId]) {
+// A walk that would have filled the basket. It's thin enough to run along the player's own.
+pub view BetterWalk(level: Level, route: [LaneId]) {
   for id in route {
-    if taken.has(id) { continue }
+    <path class="better-walk" data-lane={level.lane_name(id)} d={curve(level, id).path()}/>
+  }
+}
+
+// The way that she'd have gone with no berries, apart from the lanes that she took anyway.
+pub view PassedUp(level: Level, afternoon: Afternoon) {
+  for id in quickest_route(afternoon) {
+    if afternoon.route.has(id) { continue }
     <path class="passed-up" data-lane={level.lane_name(id)} d={curve(level, id).path()}/>
   }
 }

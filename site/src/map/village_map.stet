@@ -1,7 +1,7 @@
 // The map, with whatever the game has to show on it.
 import ../outing
 import ../play
-import ../rules/detour { narrowed_lanes, quickest_route }
+import ../rules/detour { narrowed_lanes }
 import ../rules/village { LaneId, PlaceId, Route }
 import ./basket { BasketDrawing }
 import ./brambles { Brambles }
@@ -9,7 +9,7 @@ import ./geometry { doorstep_of, height, point_along, width }
 import ./markers { LaneMarker, PlaceMarker }
 import ./scenery { Scenery }
 import ./tansy { Tansy }
-import ./trails { Footprints, PassedUp, PickingTrail, Trail }
+import ./trails { BetterWalk, Footprints, PassedUp, PickingTrail, Trail }
 
 // What the present stage marks on the lanes and places.
 data Marks {
@@ -52,7 +52,7 @@ pub view VillageMap() {
 view Routes() {
   if play.afternoon is some(afternoon) {
     if not @is_walking {
-      <PassedUp level={play.level} route={quickest_route(afternoon)} taken={afternoon.route}/>
+      <PassedUp level={play.level} afternoon={afternoon}/>
     }
     <Trail
       level={play.level}
@@ -64,7 +64,7 @@ view Routes() {
     <Footprints level={play.level} ways={play.ways}/>
   } else {
     <PickingTrail level={play.level} route={@marks.picked}/>
-    <PassedUp level={play.level} route={outing.better_walk?.route else []} taken={@marks.picked}/>
+    <BetterWalk level={play.level} route={outing.better_walk?.route else []}/>
   }
 }
 

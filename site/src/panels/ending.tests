@@ -58,7 +58,8 @@ test "a basket that falls short shows the berries, and a walk that would have do
     "School → Barn → Oak → Home would have filled it.",
     "You watched for 0 afternoons. Gran alone needs 3.",
   ]
-  expect tab.count(css(".won")) == 0 and draws(tab, "passed-up", ["Barn–School"])
+  expect tab.count(css(".won")) == 0
+  expect draws(tab, "better-walk", ["Barn–School", "Barn–Oak", "Home–Oak"])
   expect pips(tab, "Barn–Oak") == (3, 3) and pips(tab, "Barn–School") == (2, 2)
   expect tab.count(css(".map .pip")) == 5
 }

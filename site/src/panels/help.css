@@ -8,3 +8,4 @@ ol li { margin-block: 4px }
 .key svg { flex: none; width: 62px; height: 38px }
 .line { stroke: var(--trail); stroke-linecap: round }
 .line.passed { stroke: var(--passed-up) }
+.line.better { stroke: var(--better-walk) }

@@ -59,6 +59,9 @@ pub view Key() {
     <Row words="She passed up this way, which would have been her choice with no berries.">
       <path class="line passed" d="M -26 0 h 54" stroke-width="4.5" stroke-dasharray="9 10"/>
     </Row>
+    <Row words="After a short basket, this is a walk that would have filled it.">
+      <path class="line better" d="M -26 0 h 54" stroke-width="5.5"/>
+    </Row>
   </ul>
 }
 
