@@ -1,4 +1,4 @@
-header { display: flex; flex-wrap: wrap; align-items: center; gap: 8px 12px; margin-bottom: 10px; container-type: inline-size }
+header { display: flex; flex-wrap: wrap; align-items: center; gap: 8px 12px; margin-bottom: 10px }
 h1 { margin: 0 auto 0 0; font-size: 1.9rem; font-style: italic }
 .tools { display: flex }
 .tools button:hover, .segmented { background: #e7dab9 }
@@ -8,8 +8,8 @@ h1 { margin: 0 auto 0 0; font-size: 1.9rem; font-style: italic }
 .best span { width: 7px; height: 7px; border: 1px solid #9a8768; border-radius: 50% }
 .best .earned { border-color: #9c6b00; background: #ffc928 }
 
-/* Beside the villages, there's only room for so many words. */
-@container (880px <= width < 1050px) {
+/* The page is narrow in these windows, but the header still has to fit on one line. */
+@media (960px <= width < 1110px), (width >= 960px) and (height < 620px) {
   h1 { font-size: 1.5rem }
   .tools :last-child .wide-only { display: none }
 }
