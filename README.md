@@ -15,10 +15,10 @@ other games. Tab, Enter and Space work on the map.
 
 It's written in Stet, whose pages are experimental, and has been tried only in Chromium.
 
-    stet run --watch    # serves it at http://127.0.0.1:8080, and needs Node 22.15 or later
-    stet test
+    stet run --watch       # serves it at http://127.0.0.1:8080, and needs Node 22.15 or later
+    stet test --scripts    # the script needs Node and Chromium
     stet prove
-    stet release        # writes the site to site/dist
+    stet release           # writes the site to site/dist
 
 ## The rules that it keeps
 
@@ -85,7 +85,8 @@ These are only tested:
 - Every hiding's code is pinned, and leads back to it. With a village's codes sorted, forwards or
   backwards, at most a quarter of the neighbours have a patch of the same size on the same lane.
 - The page keeps the secret. In each village, two puzzles that send her the same ways are played side
-  by side, and their words, signs, dots, trails and berries are compared until the picking.
+  by side until the picking. test/secrecy.mjs compares all of their HTML after each press, in
+  Chromium, and that includes Your games. It sees her walk only at its start and its end.
 - The address names the game that's open, which is checked after every event in every page test.
 - Your games leads back to a begun game, whatever took its place, by a pointer, the keys or a finger.
 - Two tabs share a game, and a village is as it was left. Within a game, only the player's own

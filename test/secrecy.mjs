@@ -1,0 +1,89 @@
+#!/usr/bin/env node
+// Plays two puzzles that send her the same ways, side by side in Chromium, and compares all of the
+// two pages' HTML. A page test can't do that, since it has to name each attribute that it reads.
+import assert from "node:assert/strict"
+import { withChromium } from "./support/chromium.mjs"
+
+// These are the pairs in site/src/secrecy.tests.
+const pairs = [
+  { village: 1, puzzles: [0, 22], walk: ["Pond", "Barn", "Oak", "Home"] },
+  { village: 2, puzzles: [43, 1763], walk: ["Well", "Dovecote", "Mill", "Home"] },
+  { village: 3, puzzles: [1234, 57586], walk: ["Pond", "Oak", "Orchard", "Home"] },
+]
+
+// The game is seen in Your games as the open one and as a kept one, before and after it's begun.
+function pressesBeforePicking(walk) {
+  return [
+    "Your games", "Close", "New puzzle", "Your games", "the kept game",
+    "How to play", "Got it", "Lanes", "Diary", "Barn", "Home",
+    "Ask Gran", "Send her home", "Your games", "Close", "Skip to the end", "Lanes",
+    "Next afternoon", "Ask Gran", "Send her home", "Skip to the end",
+    "Your games", "Close", "New puzzle", "Start afresh", "Your games", "the kept game",
+    "Next afternoon", "Ask Gran", "Diary", "the forecast's ways", "Close",
+    "Go picking", ...walk, "Set out",
+  ]
+}
+
+// Both pages draw the same random numbers, so that even their ids have to match. Every frame has the
+// same time, so she stays at her start until the walk is skipped.
+function removeChance() {
+  let state = 1
+  const next = () => state = state * 48271 % 2147483647
+  Math.random = () => next() / 2147483647
+  crypto.getRandomValues = array => {
+    new Uint8Array(array.buffer, array.byteOffset, array.byteLength).forEach((_, at, bytes) => bytes[at] = next())
+    return array
+  }
+
+  crypto.randomUUID = () => `00000000-0000-4000-8000-${String(next()).padStart(12, "0")}`
+  window.requestAnimationFrame = callback => setTimeout(callback, 16, 0)
+  window.cancelAnimationFrame = clearTimeout
+}
+
+function press(label) {
+  const unlabeled = {
+    "the kept game": ".games li:nth-child(2) button",
+    "the forecast's ways": ".forecast button",
+  }
+
+  const within = document.querySelector("dialog[open]") ?? document
+  const control = label in unlabeled
+    ? within.querySelector(unlabeled[label])
+    : [...within.querySelectorAll("button, [role=button]")]
+      .find(control => (control.ariaLabel ?? control.textContent.trim()) === label)
+  if (!control) throw Error(`there's no "${label}" to press`)
+  control.dispatchEvent(new MouseEvent("click", { bubbles: true }))
+}
+
+// Waits until the page is drawn, has no save left to play back, and has stopped changing.
+async function settledHtml() {
+  for (let before, tries = 0; tries < 600; tries++) {
+    await new Promise(resolve => setTimeout(resolve, 100))
+    const html = document.documentElement.outerHTML
+    if (html === before && document.querySelector(".map") && !html.includes("Reading the diary")) return html
+    before = html
+  }
+
+  throw Error("the page never settled")
+}
+
+async function firstDifference(pages) {
+  const [one, other] = await Promise.all(pages.map(async run => (await run(settledHtml)).split(/(?=<)/)))
+  const at = [...one, ""].findIndex((tag, at) => tag !== (other[at] ?? ""))
+  return at < 0 ? null : `${one[at]}\n${other[at]}`
+}
+
+await withChromium(process.env.SITE, async open => {
+  for (const { village, puzzles, walk } of pairs) {
+    const pages = await Promise.all(puzzles.map(puzzle => open(`/?village=${village}&puzzle=${puzzle}`, removeChance)))
+    for (const label of [null, ...pressesBeforePicking(walk)]) {
+      if (label) await Promise.all(pages.map(run => run(press, label)))
+      const difference = await firstDifference(pages)
+      assert(!difference, `In village ${village}, after ${label ?? "loading"}, the pages differ:\n${difference}`)
+    }
+
+    // The picking gives it away, which shows that a difference would have been seen.
+    await Promise.all(pages.map(run => run(press, "Chance it")))
+    assert(await firstDifference(pages), `In village ${village}, the pages are the same after the picking.`)
+  }
+})
