@@ -52,6 +52,8 @@ say nothing of what the page draws, or of a call that panics or never ends.
 - **The picking gathers just what its lanes hold.** It's called sure just when it fills the basket in
   every hiding that's left, and then it does fill it. The rosettes follow from that, from the number
   of afternoons and from whether Gran helped.
+- **Asking Gran counts as her help just when she gives advice,** and changes nothing else in the
+  game. package.stet leaves the page no other way to mark a game as helped, apart from opening a save.
 - **The list of walks home has every walk that's allowed,** and no other, with the shortest first.
   The page's line that searches it to say "You know enough to fill the basket!" is only tested.
 - **The berries never move during a game.** It has no more afternoons than its village allows, and

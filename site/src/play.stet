@@ -3,7 +3,6 @@ import ./library
 import ./outing
 import ./rules/forecast { forecast }
 import ./rules/game { Afternoon, Findings, Game }
-import ./rules/gran
 import ./rules/picking { Walk }
 import ./rules/plan { Plan }
 import ./rules/village { LaneId, PlaceId }
@@ -128,12 +127,11 @@ pub fn open_all_gates() {
 
 pub fn ask_gran() {
   if @stage != :planning { return }
-  @plan = gran.suggest(@level.village, @game.notebook) else {
+  @plan = @game.ask_gran() else {
     @notice = "Gran can't think of anything that would tell you more."
     return
   }
 
-  @game.take_help()
   @notice = "“Try it like this, dear,” says Gran."
   library.keep(@game)
 }

@@ -1,5 +1,6 @@
 // One game in one village. It keeps where the berries are to itself, until the picking.
 import ./choice { is_her_choice }
+import ./gran
 import ./hidings { Hiding, all_hidings }
 import ./levels { Level }
 import ./notebook { Limits, Notebook, are_within, count_with_berries }
@@ -145,7 +146,17 @@ pub fn Game.watch(edit self, plan: Plan) {
   @diary.push(Afternoon { plan, route, before, after: @findings })
 }
 
-// Notes that the player has had Gran's advice.
+// It's none if she can't think of anything, and then asking costs nothing.
+pub fn Game.ask_gran(edit self) -> Plan? {
+  claim result == gran.suggest(@level.village, @notebook)
+  claim identical(self, Game { ..old self, was_helped: old @was_helped or result is not none })
+
+  advice = try gran.suggest(@level.village, @notebook)
+  @take_help()
+  advice
+}
+
+// Notes that the player has had Gran's advice. package.stet keeps the page from calling this.
 pub fn Game.take_help(edit self) {
   claim identical(self, Game { ..old self, was_helped: true })
 

@@ -1,10 +1,12 @@
 import random
+import ./dawdle { dawdle, lanes, place }
 import ./forecast { forecast }
 import ./gran
 import ./levels { levels }
 import ./model
 import ./picking { walks_home }
 import ./puzzle { deal, numbered }
+import ./rosettes
 
 test "doing as Gran says fills the basket for sure, with afternoons to spare" {
   set_time_limit(120s)
@@ -19,6 +21,20 @@ test "doing as Gran says fills the basket for sure, with afternoons to spare" {
   game.pick(sure else panic("no walk is sure"))
   expect game.picking is some(picking) and picking.was_sure and picking.handfuls >= level.basket
   expect not game.can_watch()
+}
+
+test "asking Gran costs no rosette when she can't think of anything" {
+  var game = Game(dawdle, numbered(dawdle, 1) else panic("it isn't fair"))
+  game.watch(Plan(dawdle.village, place("School"), []))
+  game.watch(Plan(dawdle.village, place("Barn"), lanes(["Home–Oak"])))
+  game.watch(Plan(dawdle.village, place("School"), lanes(["Barn–Oak", "Pond–School"])))
+  expect game.findings.hidings_left == 1
+  expect game.ask_gran() is none
+
+  var walk = Walk(place("School"))
+  for lane in lanes(["Barn–School", "Barn–Oak", "Home–Oak"]) { walk.step(dawdle, lane) }
+  game.pick(walk)
+  expect rosettes.won(game) == [:full, :sure, :swift]
 }
 
 test "a recent puzzle isn't dealt again" {
