@@ -65,7 +65,8 @@ say nothing of what the page draws, or of a call that panics or never ends.
   back, and that the page saves each move, are only tested.
 - **A game that's begun is never dropped while one that isn't could go,** nor one that's under way
   while a finished one could, nor the one that's being saved. That it's the oldest of its kind that
-  goes, that a village keeps no more than ten, and that opening a game saves it, are only tested.
+  goes, that a village keeps no more than ten, and that the page saves a game as it's opened, are only
+  tested.
 
 These are checked each time, as the page runs:
 
@@ -127,7 +128,7 @@ These are only tested:
 
 ## The code
 
-It's all in site/src.
+It's in site/src, apart from the one script in test/.
 
 - rules/ has the game, with no vars or views. Start with choice.stet, which says what a cheapest
   route is, and then plan.stet, notebook.stet and game.stet. picking_rules.stet says what a walk may
@@ -142,5 +143,5 @@ It uses Stet's look, data table, tabs, dialogs, toasts, tooltips and icons. It l
 extra/zoomable, since a double click there zooms, and here it's a gate that's closed and opened
 again. The map fits a phone, and the browser's own pinch still works. It has no shortcuts, so it
 doesn't use that widget. Your games is a list of buttons in a dialog, like the diary, and not a data
-table or a menu: it has no columns to sort, and ten rows need most of a phone's screen. A refused move is explained above the map and not in a toast, so that the
-next press clears it.
+table or a menu: it has no columns to sort, and ten rows need most of a phone's screen. A refused move
+is explained above the map and not in a toast, so that the next press clears it.
