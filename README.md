@@ -9,6 +9,9 @@ shorter.
    shows the limits that are left on each lane. If you're stuck, ask Gran.
 3. Before the afternoons run out, plan one walk that ends at home in time and fills the basket.
 
+If you have a hunch, pencil it in on the notebook's Patches tab. The notebook says how it stands, and
+the map and the forecast say which afternoons would settle it.
+
 There are three villages. Games are kept in the browser, and the address, such as
 `?village=2&code=f75b068a`, opens the same puzzle for anyone. "Your games" leads back to a village's
 other games. Tab, Enter and Space work on the map.
@@ -125,6 +128,24 @@ These are only tested:
 - If two tabs differ about a game, the one that has got further stands. A game that a tab leaves
   counts as played until then, but if another tab has dropped it, it doesn't come back in place of
   one that would outlast it. Saves aren't proof against someone who edits them.
+
+## Hunches
+
+- A hunch is some patches, each pencilled on one lane, and a hiding fits if it has them all just
+  there. A patch's list counts the hidings that fit the *other* pencilled patches.
+- A hunch is certain if all the hidings left fit, and ruled out if none does. That, and the lists,
+  follow the diary page that's shown, as the limits do. So on the ending's page there's one hiding,
+  and a wrong hunch that no afternoon ruled out was ruled out by the picking.
+- While the player plans, each place from which she could go more than one way is marked with that
+  number. A way settles a hunch if all of its hidings fit or none do. An afternoon *will* settle it
+  if every way does, *might* if some do, and otherwise *can't*.
+- Once the player knows enough to fill the basket, that news takes the forecast's place. But the
+  forecast stays beside it while there's a hunch to settle.
+- A hunch changes nothing else in the game, and can't be changed after the picking.
+- Hunches are saved apart from the games. Pencilling doesn't begin a game, or count as playing it.
+  Between two tabs the latest change stands, with the whole hunch as that tab showed it.
+- A hunch is forgotten when its game is dropped, unless a tab that still has the game open saves it
+  again. A saved hunch is dropped whole if it can't be read, or if no hiding could ever have fitted it.
 
 ## The code
 
