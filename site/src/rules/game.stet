@@ -39,6 +39,7 @@ pub type Game {
   pub readonly diary: List<Afternoon> = [],
   pub readonly picking: Picking? = none,
   pub readonly was_helped: Bool = false,
+  earlier_notebooks: List<Notebook> = [],  // There's one from before each afternoon.
   secret: Hiding,
 }
   claim @notebook.lane_count == @level.village.lanes.size
@@ -59,6 +60,12 @@ pub type Game {
         @level.village,
         still_possible(all_hidings(@level), @diary[..day + 1]),
       )
+  }
+
+  claim @earlier_notebooks.size == @diary.size
+  claim every day, earlier in @earlier_notebooks {
+    earlier.hidings == still_possible(all_hidings(@level), @diary[..day])
+      and earlier.hidings.has(@secret)
   }
 
   // The notebook never promises a basket that turns out short.
@@ -133,6 +140,14 @@ fn findings_of(village: Village, notebook: Notebook) -> Findings {
 
 pub fn Game.can_watch(self) -> Bool { @picking is none and @diary.size < @level.afternoons }
 
+// The notebook as it stood after this many afternoons.
+pub fn Game.notebook_after(self, days: Size) -> read Notebook {
+  require days <= @diary.size
+  claim result.hidings == still_possible(all_hidings(@level), @diary[..days])
+
+  if days == @diary.size { @notebook } else { @earlier_notebooks[days] }
+}
+
 // Spends an afternoon seeing which way she goes.
 pub fn Game.watch(edit self, plan: Plan) {
   require @can_watch() and plan.village == @level.village
@@ -141,6 +156,7 @@ pub fn Game.watch(edit self, plan: Plan) {
 
   route = plan.route(@secret)
   before = copy @findings
+  @earlier_notebooks.push(@notebook)
   @notebook.record(plan, route)
   @findings = findings_of(@level.village, @notebook)
   @diary.push(Afternoon { plan, route, before, after: @findings })

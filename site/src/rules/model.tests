@@ -85,3 +85,30 @@ pub fn harvest(level: Level, felt: [Minutes], route: [LaneId]) -> Int {
 pub fn knows_enough(level: Level, walks: [Ramble], possible: [List<Minutes>]) -> Bool {
   walks.any(walk => possible.all(felt => harvest(level, felt, walk.route) >= level.basket))
 }
+
+// A hunch gives a lane for some of the patches. A hiding fits if it has them all just there.
+pub fn fitting(
+  level: Level,
+  possible: [List<Minutes>],
+  guess: Map<Int, LaneId>,
+) -> List<List<Minutes>> {
+  possible.filter(felt => guess.all((patch, id) => harvest(level, felt, [id]) == patch))
+}
+
+// A patch's list has each lane's name and number of hidings: most first, then by name.
+pub fn patch_list(
+  level: Level,
+  possible: [List<Minutes>],
+  guess: Map<Int, LaneId>,
+  patch: Int,
+) -> List<(Text, Int)> {
+  var rows = List<(Text, Int)>()
+  for id in 0..level.village.lanes.size {
+    var moved = copy guess
+    moved[patch] = id
+    count = fitting(level, possible, moved).size
+    if count > 0 or guess.get(patch) == id { rows.push((level.lane_name(id), count)) }
+  }
+
+  rows.sorted().sorted_by(row => -row.1)
+}
