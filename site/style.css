@@ -9,6 +9,7 @@
   --trail: #c2267d;
   --passed-up: #3566a8;
   --better-walk: #e07b00;
+  --pencil: #474d57;
   --gate: #e8583c;
   --rule: #e2d5b8;
   --button: #efe3c6;

@@ -1,8 +1,11 @@
 // The page's state, and all that a player can do to it.
 import ./library
 import ./outing
+import ./pencil
 import ./rules/forecast { forecast }
 import ./rules/game { Afternoon, Findings, Game }
+import ./rules/hunch { Hunch }
+import ./rules/notebook { Notebook }
 import ./rules/picking { Walk }
 import ./rules/plan { Plan }
 import ./rules/village { LaneId, PlaceId }
@@ -48,11 +51,25 @@ pub live findings: Findings = match @afternoon {
   none => @game.picking?.revealed(@level.village) else @game.findings
 }
 
+// How many afternoons a page of the diary goes by. It's none if no such page is shown.
+pub live days_shown: Size? = match @stage {
+  :walking => @days_written
+  :looking_back(day) => day + 1
+  else => none
+}
+
+// The hidings behind `findings`.
+pub live notebook: Notebook = match @days_shown {
+  some(days) => @game.notebook_after(days)
+  none => @game.picking?.notebook() else @game.notebook
+}
+
 pub fn begin(take next: Game) {
   @plan = first_plan(next)
   enter(first_stage(next))
   @game = next
   outing.clear()
+  pencil.take_up(Hunch())
 }
 
 // Takes up another tab's version of this game. The plan and the walk are this tab's own, and stay.

@@ -26,6 +26,16 @@ pub fn pips(tab: BrowserTab, lane: Str) -> (Int, Int) {
   )
 }
 
+// Each press is a lane in a patch's list, such as "3 on Barn–Oak".
+pub fn pencil_in(tab: BrowserTab, presses: [Str]) {
+  tab.click("Patches")
+  click_each(tab, presses)
+}
+
+pub fn standing(tab: BrowserTab) -> Text { tab.texts(css(".hunch p")).join("") }
+
+pub const no_hunch = "Press a lane to pencil its patch there."
+
 // These three afternoons leave only the true hiding.
 pub fn solve_barn_puzzle(tab: BrowserTab) {
   send_from(tab, "School", [])

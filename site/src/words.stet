@@ -1,15 +1,21 @@
 // The sentences that the page builds from the game.
 import ./rules/detour { detour, narrowed_lanes, quickest_route }
 import ./rules/game { Afternoon, Game, Picking }
+import ./rules/hunch { Hunch }
 import ./rules/levels { Level }
 import ./rules/picking { Misstep, Prospect, Walk }
 import ./rules/plan { Refusal, most_gates }
 import ./rules/progress { Progress }
+import ./rules/standing { Standing }
 import ./rules/village { LaneId, PlaceId }
 
 pub fn handfuls(count: Int) -> Text { count.with_noun("handful", "handfuls") }
 
 pub fn minutes(count: Int) -> Text { count.with_noun("minute", "minutes") }
+
+pub fn hidings(count: Int) -> Text {
+  if count == 1 { "1 hiding" } else { "{count.with_commas()} hidings" }
+}
 
 pub fn span(low: Int, high: Int) -> Text {
   if low == high { "{low}" } else { "{low}–{high}" }
@@ -98,12 +104,29 @@ pub fn pace(game: Game) -> Text {
 pub fn game_progress(level: Level, reached: Progress) -> Text {
   match reached {
     :not_begun => "Not begun"
-    :under_way(spent, left) => {
-      hidings = if left == 1 { "1 hiding" } else { "{left.with_commas()} hidings" }
-      "{spent} of {level.afternoons} afternoons, {hidings} left"
-    }
+    :under_way(spent, left) => "{spent} of {level.afternoons} afternoons, {hidings(left)} left"
     :finished(0) => "Finished, with no rosettes"
     :finished(won) => "Finished, with {won.with_noun("rosette", "rosettes")}"
     :damaged => "This game's save is damaged"
+  }
+}
+
+// Such as "the 3 on Barn–Oak and the 2 on Barn–School".
+pub fn pencilled(level: Level, hunch: Hunch) -> Text {
+  marks = hunch.pencilled.sorted_by(mark => -Int(mark.patch))
+  listed(marks.map(mark => "the {mark.patch} on {level.lane_name(mark.lane)}"))
+}
+
+// Why a patch's list is empty.
+pub fn nowhere_for(level: Level, others: Hunch) -> Text {
+  "It has nowhere to lie, since no hiding that's left has {pencilled(level, others)}."
+}
+
+pub fn standing(stands: Standing) -> Text {
+  match stands {
+    :open(fitting, left) => "Your hunch fits {fitting.with_commas()} of {hidings(left)}."
+    :certain => "Your hunch is certain."
+    :ruled_out(afternoon) => "Your hunch was ruled out on afternoon {afternoon}."
+    :ruled_out_by_picking => "Your hunch was ruled out by the picking."
   }
 }

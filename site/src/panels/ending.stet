@@ -5,6 +5,7 @@ import widgets/toasts
 import ../library
 import ../map/basket { Basket }
 import ../outing
+import ../pencil
 import ../play
 import ../rules/levels { levels }
 import ../rules/rosettes { Rosette }
@@ -22,6 +23,9 @@ pub view Ending() {
       <p>{words.haul(play.level, picking)}</p>
       if outing.better_walk is some(better) {
         <p>"{words.route(play.level, better.start(), better.route)} would have filled it."</p>
+      }
+      if pencil.standing is some(standing) {
+        <p>if standing == :certain { "Your hunch was right." } else { "Your hunch was wrong." }</p>
       }
       <p class="muted">{words.pace(play.game)}</p>
     </div>

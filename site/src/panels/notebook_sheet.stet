@@ -1,14 +1,17 @@
 // The notebook: what's been seen, and what follows from it.
 import widgets/tabs
+import ../pencil
 import ../play
 import ../rules/game { Afternoon }
 import ../words
 import ./help { Key }
 import ./lane_table { LaneTable }
+import ./patches { HunchLine, PatchLists }
 
 table Part | label: Str {
   diary    | "Diary"
   lanes    | "Lanes"
+  patches  | "Patches"
 }
 
 pub view NotebookSheet() {
@@ -34,10 +37,12 @@ pub view NotebookSheet() {
     >
       view label(tab) { {tab.label} }
     </tabs.Tabs>
+    <HunchLine has_hint={@part == :patches and pencil.can_change}/>
     <tabs.Panel id="notebook" class="pages">
       match @part {
         :diary => <Diary/>
         :lanes => <LaneTable/>
+        :patches => <PatchLists/>
       }
     </tabs.Panel>
   </section>

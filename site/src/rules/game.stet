@@ -195,5 +195,7 @@ pub fn Game.pick(edit self, walk: Walk) {
 pub fn Picking.revealed(self, village: Village) -> Findings {
   claim if @secret.size == village.lanes.size { sums_up(result, village, [@secret]) }
 
-  findings_of(village, Notebook(@secret.size, [@secret]))
+  findings_of(village, @notebook())
 }
+
+pub fn Picking.notebook(self) -> Notebook { Notebook(@secret.size, [@secret]) }
