@@ -1,5 +1,6 @@
 // The map, with whatever the game has to show on it.
 import ../outing
+import ../pencil
 import ../play
 import ../rules/detour { narrowed_lanes }
 import ../rules/village { LaneId, PlaceId, Route }
@@ -7,6 +8,7 @@ import ./basket { BasketDrawing }
 import ./brambles { Brambles }
 import ./geometry { doorstep_of, height, point_along, width }
 import ./markers { LaneMarker, PlaceMarker }
+import ./pencil_marks { Hatching, PencilledPatch }
 import ./scenery { Scenery }
 import ./tansy { Tansy }
 import ./trails { BetterWalk, Footprints, PassedUp, PickingTrail, Trail }
@@ -42,9 +44,15 @@ pub view VillageMap() {
     aria-label="Map of {play.level.name}"
   >
     <Scenery level={play.level}/>
+    for mark in pencil.hunch.pencilled key mark.patch {
+      <Hatching level={play.level} lane={mark.lane}/>
+    }
     <Routes/>
     <KnownBerries/>
     <Markers/>
+    for mark in pencil.hunch.pencilled key mark.patch {
+      <PencilledPatch level={play.level} mark={mark}/>
+    }
     <Walker/>
   </svg>
 }

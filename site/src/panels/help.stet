@@ -1,6 +1,7 @@
 // How to play, and how to read the map.
 import widgets/dialog
 import ../map/markers { Gate, Milestone, Pips }
+import ../map/pencil_marks { PencilTag }
 import ../rules/plan { most_gates }
 
 pub view Help(on.close) {
@@ -52,6 +53,9 @@ pub view Key() {
     </Row>
     <Row words="Press a lane to close its gate, and again to open it.">
       <Gate is_closed={true}/>
+    </Row>
+    <Row words="You've pencilled the patch of 3 handfuls here. It's only a hunch.">
+      <path class="hatching" d="M -32 0 h 66"/><PencilTag patch={3}/>
     </Row>
     <Row words="She might come this way.">
       <path class="line" d="M -26 0 h 54" stroke-width="7" stroke-dasharray="0 13"/>
