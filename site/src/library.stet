@@ -3,16 +3,21 @@ import router
 import storage
 import worker
 import widgets/dialog
+import ./pencil
 import ./play
 import ./rules/codes { code_of, number_of }
 import ./rules/game { Game }
+import ./rules/hunch { Hunch }
 import ./rules/levels { Level, levels }
 import ./rules/progress { Progress, played_back }
 import ./rules/puzzle
 import ./rules/rosettes
+import ./rules/saved_hunches { SavedHunches, saved_hunch }
 import ./rules/shelf { SavedGame, Shelf, restore, saved_form }
 
 live slot = storage.slot("the-long-way-home", Shelf {}, on.outside_change: catch_up())
+live hunch_slot =
+  storage.slot("the-long-way-home-hunches", SavedHunches {}, on.outside_change: pencil.catch_up())
 
 pub live best_rosettes = @slot.value.best
 
@@ -20,12 +25,32 @@ pub live best_rosettes = @slot.value.best
 pub fn keep(game: Game) {
   (saved, won) = (saved_form(game), rosettes.won(game).size)
   @slot.change(it => it.put(saved, won))
+  tidy_hunches()
 }
 
 // Another tab may have opened a later game in this village, or dropped this one.
 fn put_back(game: Game) {
   (saved, won) = (saved_form(game), rosettes.won(game).size)
   @slot.change(it => it.put_back(saved, won))
+  tidy_hunches()
+}
+
+fn tidy_hunches() {
+  (shelf, open) = (@slot.value, saved_hunch(play.game, pencil.hunch))
+  @hunch_slot.change(it => it.follow(shelf, open))
+}
+
+pub fn keep_hunch(hunch: Hunch) {
+  saved = saved_hunch(play.game, hunch)
+  @hunch_slot.change(it => it.put(saved))
+}
+
+pub fn kept_hunch() -> Hunch? { @hunch_slot.value.find(play.game) }
+
+// Takes up whatever other tabs have saved without this one hearing of it.
+pub fn look_again() {
+  @slot.read_again()
+  @hunch_slot.read_again()
 }
 
 // Another tab may have played on in this same puzzle, or begun it again once it was off the shelf.

@@ -1,4 +1,5 @@
 // The open game's hunch, and what follows from it.
+import ./library
 import ./play
 import ./rules/hunch { Hunch }
 import ./rules/levels { Handfuls }
@@ -6,6 +7,8 @@ import ./rules/standing { Standing, standing_after, standing_now }
 import ./rules/village { LaneId }
 
 pub var hunch = Hunch()
+
+task begin_first_game { begin() }
 
 pub live can_change = play.game.picking is none
 
@@ -23,7 +26,15 @@ pub fn press(patch: Handfuls, lane: LaneId) { change_to(@hunch.toggled(patch, la
 pub fn rub_out_all() { change_to(Hunch()) }
 
 fn change_to(take changed: Hunch) {
-  if @can_change { @hunch = changed }
+  library.look_again()  // This tab may have missed another's picking.
+  if not @can_change { return }
+  library.keep_hunch(changed)
+  @hunch = changed
 }
 
-pub fn take_up(take saved: Hunch) { @hunch = saved }
+pub fn begin() { @hunch = library.kept_hunch() else Hunch() }
+
+// Takes up another tab's change. If that tab has only dropped this game, the hunch stays.
+pub fn catch_up() {
+  if library.kept_hunch() is some(latest) { @hunch = latest }
+}

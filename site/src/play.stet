@@ -4,7 +4,6 @@ import ./outing
 import ./pencil
 import ./rules/forecast { forecast }
 import ./rules/game { Afternoon, Findings, Game }
-import ./rules/hunch { Hunch }
 import ./rules/notebook { Notebook }
 import ./rules/picking { Walk }
 import ./rules/plan { Plan }
@@ -69,7 +68,7 @@ pub fn begin(take next: Game) {
   enter(first_stage(next))
   @game = next
   outing.clear()
-  pencil.take_up(Hunch())
+  pencil.begin()
 }
 
 // Takes up another tab's version of this game. The plan and the walk are this tab's own, and stay.

@@ -9,4 +9,4 @@ ol li { margin-block: 4px }
 .line { stroke: var(--trail); stroke-linecap: round }
 .line.passed { stroke: var(--passed-up) }
 .line.better { stroke: var(--better-walk) }
-.hatching { stroke: var(--pencil); stroke-width: 30; stroke-dasharray: 1.6 6; opacity: .7 }
+.hatched { stroke: var(--pencil); stroke-width: 30; stroke-dasharray: 1.6 6; opacity: .7 }

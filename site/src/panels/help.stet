@@ -55,7 +55,7 @@ pub view Key() {
       <Gate is_closed={true}/>
     </Row>
     <Row words="You've pencilled the patch of 3 handfuls here. It's only a hunch.">
-      <path class="hatching" d="M -32 0 h 66"/><PencilTag patch={3}/>
+      <path class="hatched" d="M -32 0 h 66"/><PencilTag patch={3}/>
     </Row>
     <Row words="She might come this way.">
       <path class="line" d="M -26 0 h 54" stroke-width="7" stroke-dasharray="0 13"/>

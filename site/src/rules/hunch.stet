@@ -1,4 +1,5 @@
 // The player's guess at where some of the patches lie. A game is never told of it.
+import json { Json }
 import ./hidings { Hiding, handfuls_on }
 import ./levels { Handfuls, Level }
 import ./notebook { Notebook }
@@ -6,6 +7,8 @@ import ./village { LaneId, Minutes, Village }
 
 // No two patches are the same size, so a patch is known by its handfuls.
 pub data Pencilled { patch: Handfuls, lane: LaneId }
+
+pub Pencilled is Json
 
 pub type Hunch { pub readonly pencilled: List<Pencilled> }
   // A patch is pencilled in one place at most.
