@@ -2,7 +2,7 @@
 import ./library
 import ./outing
 import ./pencil
-import ./rules/forecast { forecast }
+import ./rules/forecast { forecasts }
 import ./rules/game { Afternoon, Findings, Game }
 import ./rules/notebook { Notebook }
 import ./rules/picking { Walk }
@@ -25,7 +25,8 @@ var stride = 0.0
 pub var notice = ""
 
 pub live level = @game.level
-pub live ways = forecast(@plan, @game.notebook.hidings)
+pub live ways_from = forecasts(@plan, @game.notebook.hidings)
+pub live ways = @ways_from[@plan.start]
 
 // An afternoon that could teach nothing isn't allowed to be wasted.
 pub live can_send = @stage == :planning and @game.can_watch() and @ways.size > 1

@@ -1,6 +1,6 @@
 import random
 import ./dawdle { dawdle, lanes, place }
-import ./forecast { forecast }
+import ./forecast { forecasts }
 import ./gran
 import ./levels { levels }
 import ./model
@@ -51,15 +51,13 @@ test "a chance is rounded to the nearest percent, but never to a certainty" {
 
 // Sends her home in the game and in the model, and compares the forecast and the notebook.
 fn watch_in_both(edit game: Game, edit possible: List<Hiding>, secret: Hiding, plan: Plan) {
-  routes = model.routes_home(game.level, plan.start, plan.closed)
-  var counts = Map<Route, Int>()
-  for hiding in possible {
-    counts.get_or_insert(model.her_choice(routes, hiding), 0) += 1
+  for start, ways in forecasts(plan, game.notebook.hidings) {
+    counts = model.ways(game.level, start, plan.closed, possible)
+    expect Map.of(ways, way => (way.route, way.hidings)) == counts
   }
 
-  expect Map.of(forecast(plan, game.notebook.hidings), way => (way.route, way.hidings)) == counts
-
   game.watch(plan)
+  routes = model.routes_home(game.level, plan.start, plan.closed)
   route = model.her_choice(routes, secret)
   possible.retain(hiding => model.her_choice(routes, hiding) == route)
   expect game.diary.last()?.route == route and game.notebook.hidings == possible

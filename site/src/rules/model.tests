@@ -62,6 +62,19 @@ pub fn her_choice(routes: [Route], felt: [Minutes]) -> Route {
   routes.min_by(route => route.sum(id => felt[id])) else panic("she's cut off")
 }
 
+// How many of the hidings would send her each way.
+pub fn ways(
+  level: Level,
+  start: PlaceId,
+  closed: [LaneId],
+  possible: [List<Minutes>],
+) -> Map<Route, Int> {
+  routes = routes_home(level, start, closed)
+  var counts = Map<Route, Int>()
+  for felt in possible { counts.get_or_insert(her_choice(routes, felt), 0) += 1 }
+  counts
+}
+
 // The game finds these by walking backward from home, so this goes forward from every place.
 pub fn picking_walks(level: Level) -> List<Ramble> {
   var unfinished = List.filled_by(level.places.size, start => Ramble { places: [start], route: [] })

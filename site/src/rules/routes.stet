@@ -70,6 +70,43 @@ fn Survey.best_exit(self, place: PlaceId) -> LaneId {
   panic("a place with a distance has a lane that gives it")
 }
 
+// The lane by which she leaves each place. With these, routes from every place can be tried against
+// one survey for little more than the cost of finding one.
+pub type Exits { pub readonly survey: read Survey, lanes: List<LaneId?> }
+  claim @lanes.size == @survey.village.place_count
+  claim every place, exit in @lanes {
+    every lane: LaneId { (exit == lane) == is_best_exit(@survey, place, lane) }
+  }
+
+pub fn Exits.new(survey: Survey) -> Exits {
+  claim result.survey == survey
+
+  var lanes = List<LaneId?>.filled(survey.village.place_count, none)
+  for id, lane in survey.village.lanes {
+    if survey.closed.has(id) { continue }
+    from = survey.distances[lane.from] else continue
+    to = survey.distances[lane.to] else continue
+    if from - to == survey.felt[id] and lanes[lane.from] is none { lanes[lane.from] = id }
+    if to - from == survey.felt[id] and lanes[lane.to] is none { lanes[lane.to] = id }
+  }
+
+  Exits { survey, lanes }
+}
+
+// Whether this is the way that she walks from `start`.
+pub fn Exits.lead_along(self, start: PlaceId, route: [LaneId]) -> Bool {
+  require start < @survey.village.place_count
+  claim result == is_her_choice(@survey.village, @survey.felt, @survey.closed, start, route)
+
+  var place = start
+  for lane in route {
+    if @lanes[place] != lane { return false }
+    place = @survey.village.lanes[lane].other_end(place)
+  }
+
+  place == @survey.village.home
+}
+
 spec fn is_best_exit(survey: Survey, place: PlaceId, lane: Int) -> Bool {
   Survey { village, felt, closed, distances } = survey
   is_downhill(village, felt, closed, distances, place, lane) and every earlier in 0..lane {

@@ -2,7 +2,7 @@
 // have the same to say, wherever their berries are.
 part of game
 
-import ./forecast { forecast }
+import ./forecast { forecasts }
 import ./gran
 import ./picking { is_allowed }
 import ./progress { progress }
@@ -19,7 +19,7 @@ pub proof fn keeps_her_secret(one: Game, other: Game, plan: Plan, walk: Walk) {
   require plan.village == one.level.village and is_allowed(one.level, walk)
   claim one.notebook == other.notebook and one.findings == other.findings
   claim one.diary == other.diary
-  claim forecast(plan, one.notebook.hidings) == forecast(plan, other.notebook.hidings)
+  claim forecasts(plan, one.notebook.hidings) == forecasts(plan, other.notebook.hidings)
   claim gran.suggest(one.level.village, one.notebook)
     == gran.suggest(other.level.village, other.notebook)
   claim walk.prospect(one.level, one.notebook) == walk.prospect(other.level, other.notebook)
