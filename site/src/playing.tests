@@ -34,6 +34,13 @@ pub fn pencil_in(tab: BrowserTab, presses: [Str]) {
 
 pub fn standing(tab: BrowserTab) -> Text { tab.texts(css(".hunch p")).join("") }
 
+// Each marked place and the number that it shows, such as "Church 2".
+pub fn forks(tab: BrowserTab) -> List<Text> {
+  tab.texts(css(".place .name")).flat_map(name =>
+    tab.texts(css(".place[aria-label='{name}'] .fork")).map(ways => "{name} {ways}")
+  )
+}
+
 pub const no_hunch = "Press a lane to pencil its patch there."
 
 // These three afternoons leave only the true hiding.

@@ -24,6 +24,9 @@ text { text-anchor: middle; font-family: var(--font-sans); font-weight: 700; fil
 .name { font-family: var(--font-heading); font-size: 15px }
 [aria-pressed=true] > .green { fill: #ffe08a; stroke: var(--berry); stroke-width: 4 }
 
+.fork-board { fill: var(--trail); stroke: var(--paper); stroke-width: 1.5 }
+.fork-ways { fill: #fff; font-size: 16px }
+
 :focus-visible .milestone, :focus-visible .green { stroke: #1a56db; stroke-width: 5 }
 
 @media (hover: hover) {
@@ -34,5 +37,6 @@ text { text-anchor: middle; font-family: var(--font-sans); font-weight: 700; fil
 /* The map is much smaller on a phone, so its signs take more of it. */
 @media (width < 600px) {
   .sign { scale: 1.45 }
+  .fork { scale: 1.45; translate: 0 8px }
   .name, .nameplate { scale: 1.45; translate: 0 -9px }
 }

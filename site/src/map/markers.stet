@@ -89,7 +89,15 @@ pub view Pips(fewest: Int, most: Int, percent_chance: Int) {
   }
 }
 
-pub view PlaceMarker(level: Level, id: PlaceId, is_start: Bool, on.press) {
+// A place from which she could go more than one way.
+pub data Fork { ways: Size }
+
+pub view ForkMark(fork: Fork) {
+  <rect class="fork-board" x="-14" y="-10" width="28" height="20" rx="5"/>
+  <text class="fork-ways" y="5.5">{fork.ways}</text>
+}
+
+pub view PlaceMarker(level: Level, id: PlaceId, is_start: Bool, fork: Fork?, on.press) {
   live landmark = level.places[id].landmark
   live label_width = 9 * @landmark.label.size + 18
 
@@ -99,6 +107,7 @@ pub view PlaceMarker(level: Level, id: PlaceId, is_start: Bool, on.press) {
     role="button"
     tabindex="0"
     aria-label={@landmark.label}
+    aria-description={fork.map(found => "{found.ways} ways")}
     aria-pressed={is_start}
     on.click={on.press()}
     on.keydown.enter={on.press()}
@@ -108,5 +117,8 @@ pub view PlaceMarker(level: Level, id: PlaceId, is_start: Bool, on.press) {
     <g transform="translate(0 13)"><landmarks.Drawing landmark={@landmark}/></g>
     <rect class="nameplate" x={-@label_width / 2} y="18" width={@label_width} height="22" rx="6"/>
     <text class="name" y="34">{@landmark.label}</text>
+    if fork is some(found) {
+      <g transform="translate(0 -32)"><g class="fork"><ForkMark fork={found}/></g></g>
+    }
   </g>
 }

@@ -7,7 +7,7 @@ import ../rules/village { LaneId, PlaceId, Route }
 import ./basket { BasketDrawing }
 import ./brambles { Brambles }
 import ./geometry { doorstep_of, height, point_along, width }
-import ./markers { LaneMarker, PlaceMarker }
+import ./markers { Fork, LaneMarker, PlaceMarker }
 import ./pencil_marks { Hatching, PencilledPatch }
 import ./scenery { Scenery }
 import ./tansy { Tansy }
@@ -103,9 +103,15 @@ view Markers() {
       level={play.level}
       id={id}
       is_start={@marks.start == id}
+      fork={fork_at(id)}
       on.press={if @is_picking { outing.choose_place(id) } else { play.choose_place(id) }}
     />
   }
+}
+
+fn fork_at(place: PlaceId) -> Fork? {
+  if play.stage != :planning or play.ways_from[place].size < 2 { return none }
+  Fork { ways: play.ways_from[place].size }
 }
 
 // That's Tansy in the afternoons, and the player's basket on picking day.

@@ -1,6 +1,6 @@
 // How to play, and how to read the map.
 import widgets/dialog
-import ../map/markers { Gate, Milestone, Pips }
+import ../map/markers { Fork, ForkMark, Gate, Milestone, Pips }
 import ../map/pencil_marks { PencilTag }
 import ../rules/plan { most_gates }
 
@@ -56,6 +56,9 @@ pub view Key() {
     </Row>
     <Row words="You've pencilled the patch of 3 handfuls here. It's only a hunch.">
       <path class="hatched" d="M -32 0 h 66"/><PencilTag patch={3}/>
+    </Row>
+    <Row words="From this place she could go 2 ways, with the gates as they stand.">
+      <ForkMark fork={Fork { ways: 2 }}/>
     </Row>
     <Row words="She might come this way.">
       <path class="line" d="M -26 0 h 54" stroke-width="7" stroke-dasharray="0 13"/>

@@ -57,7 +57,11 @@ view Forecast() {
       if play.ways.size == 1 {
         "The notebook already knows "
         <button class="link" on.click={@shows_ways = true}>"which way"</button>
-        " she'd go. Try another start, or other gates."
+        if play.ways_from.any(ways => ways.size > 1) {
+          " she'd go. Try another start, or other gates."
+        } else {
+          " she'd go, wherever she starts. Other gates are needed."
+        }
       } else {
         "She could go "
         <button class="link" on.click={@shows_ways = true}>"{play.ways.size} ways"</button>

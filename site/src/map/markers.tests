@@ -1,0 +1,58 @@
+import test_tabs { BoundingBox, css, open_tab }
+import ../playing { barn_puzzle, forks, send_from }
+
+with test_tabs
+
+test "while planning, the map marks each place from which she could go more than one way" {
+  tab = open_tab(barn_puzzle)
+  expect not forks(tab).is_empty()
+  tab.click("Send her home")
+  expect forks(tab) == []
+  tab.click("Skip to the end")
+  expect forks(tab) == []
+  tab.click("Next afternoon")
+  expect forks(tab) == ["Church 2"] and tab.attribute("Church", "aria-description") == "2 ways"
+  tab.click("Home–Oak")
+  expect forks(tab) == ["Barn 2", "Church 2", "School 2"]
+  tab.click("Go picking")
+  expect forks(tab) == []
+}
+
+test "if no place is marked, the forecast says that other gates are needed" {
+  tab = open_tab(barn_puzzle)
+  send_from(tab, "School", [])
+  tab.click("Next afternoon")
+  expect tab.texts(css(".forecast p"))
+    == ["The notebook already knows which way she'd go. Try another start, or other gates."]
+  tab.click("Church–Mill")
+  expect forks(tab) == []
+    and tab.texts(css(".forecast p")) == [
+      "The notebook already knows which way she'd go, wherever she starts. Other gates are needed.",
+    ]
+}
+
+test "in the largest village, every place but Home is marked at first" {
+  set_time_limit(120s)
+  marked = forks(open_tab("/?village=3&code=e2dbb154"))
+  expect marked.size == 13 and not marked.any(fork => fork.starts_with("Home"))
+  for fork in ["Barn 15", "School 15", "Inn 3", "Orchard 2", "Stones 2"] { expect marked.has(fork) }
+}
+
+// Not every place is marked at once, so the School's mark is moved to each of the others.
+test "on a phone, no place's mark touches a name or a sign" {
+  set_time_limit(120s)
+  tab = open_tab("/?village={each(1, 2, 3)}")
+  tab.resize(360, 740)
+  mark = tab.bounding_box(css("[aria-label=School] .fork"))
+  school = middle(tab.bounding_box(css("[aria-label=School] .green")))
+  marks = tab.bounding_boxes(css(".place:not([aria-label=Home]) .green")).map(green => {
+    (x, y) = middle(green)
+    BoundingBox { ..mark, x: mark.x + x - school.0, y: mark.y + y - school.1 }
+  })
+
+  others = tab.bounding_boxes(css(".map :is(.nameplate, .milestone, .pip-board)"))
+  expect marks.filter(moved => others.any(other => other.overlaps(moved))) == []
+  expect not tab.overflows_horizontally(css("html"))
+}
+
+fn middle(box: BoundingBox) -> (F64, F64) { (box.x + box.width / 2.0, box.y + box.height / 2.0) }
