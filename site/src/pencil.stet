@@ -4,6 +4,7 @@ import ./play
 import ./rules/hunch { Hunch }
 import ./rules/levels { Handfuls }
 import ./rules/standing { Standing, standing_after, standing_now }
+import ./rules/trial { Trial, trials }
 import ./rules/village { LaneId }
 
 pub var hunch = Hunch()
@@ -20,6 +21,15 @@ pub live standing: Standing? = if @hunch.is_empty() {
 } else {
   standing_now(play.game, @hunch)
 }
+
+// There's one for each place, while the next afternoon is planned and the hunch is still open.
+pub live trial_from: List<Trial> = if play.stage == :planning and @standing is some(:open(_, _)) {
+  trials(play.plan, play.game.notebook, play.ways_from, @hunch)
+} else {
+  []
+}
+
+pub live trial: Trial? = @trial_from.get(play.plan.start)
 
 pub fn press(patch: Handfuls, lane: LaneId) { change_to(@hunch.toggled(patch, lane)) }
 

@@ -25,6 +25,12 @@ text { text-anchor: middle; font-family: var(--font-sans); font-weight: 700; fil
 [aria-pressed=true] > .green { fill: #ffe08a; stroke: var(--berry); stroke-width: 4 }
 
 .fork-board { fill: var(--trail); stroke: var(--paper); stroke-width: 1.5 }
+.fork-board.will { fill: #1d6b34 }
+.fork-board.might { fill: #a35a00 }
+.fork-board.cannot { fill: #6b665f }
+.settling { fill: none; stroke: #fff; stroke-width: 2.8; stroke-linecap: round; stroke-linejoin: round }
+.half-moon { stroke-width: 1.8 }
+.half-moon path { fill: #fff }
 .fork-ways { fill: #fff; font-size: 16px }
 
 :focus-visible .milestone, :focus-visible .green { stroke: #1a56db; stroke-width: 5 }

@@ -1,6 +1,7 @@
 // What can be pressed on the map: a signpost with a gate on each lane, and each place.
 import ../rules/levels { Landmark, Level }
 import ../rules/notebook { Limits }
+import ../rules/trial { Settling }
 import ../rules/village { LaneId, PlaceId }
 import ../words
 import ./geometry { curve, position }
@@ -89,12 +90,31 @@ pub view Pips(fewest: Int, most: Int, percent_chance: Int) {
   }
 }
 
-// A place from which she could go more than one way.
-pub data Fork { ways: Size }
+// A place from which she could go more than one way, and whether that would settle an open hunch.
+pub data Fork { ways: Size, settling: Settling? = none }
+
+fn Fork.description(self) -> Text {
+  settling = @settling else return "{@ways} ways"
+  "{@ways} ways, {settling.word} settle your hunch"
+}
 
 pub view ForkMark(fork: Fork) {
-  <rect class="fork-board" x="-14" y="-10" width="28" height="20" rx="5"/>
-  <text class="fork-ways" y="5.5">{fork.ways}</text>
+  if fork.settling is some(settling) {
+    <rect class="fork-board {settling.name}" x="-22" y="-10" width="44" height="20" rx="5"/>
+    <text class="fork-ways" x="-9" y="5.5">{fork.ways}</text>
+    <g class="settling" transform="translate(11 0)"><SettlingSign settling={settling}/></g>
+  } else {
+    <rect class="fork-board" x="-14" y="-10" width="28" height="20" rx="5"/>
+    <text class="fork-ways" y="5.5">{fork.ways}</text>
+  }
+}
+
+view SettlingSign(settling: Settling) {
+  match settling {
+    :will => <path class="tick" d="M -6 0 l 4 5 l 8 -10"/>
+    :might => <g class="half-moon"><circle r="6"/><path d="M 0 -6 a 6 6 0 0 0 0 12 Z"/></g>
+    :cannot => <path class="cross" d="M -5 -5 l 10 10 M 5 -5 l -10 10"/>
+  }
 }
 
 pub view PlaceMarker(level: Level, id: PlaceId, is_start: Bool, fork: Fork?, on.press) {
@@ -107,7 +127,7 @@ pub view PlaceMarker(level: Level, id: PlaceId, is_start: Bool, fork: Fork?, on.
     role="button"
     tabindex="0"
     aria-label={@landmark.label}
-    aria-description={fork.map(found => "{found.ways} ways")}
+    aria-description={fork.map(found => found.description())}
     aria-pressed={is_start}
     on.click={on.press()}
     on.keydown.enter={on.press()}

@@ -1,5 +1,5 @@
 import test_tabs { BoundingBox, css, open_tab }
-import ../playing { barn_puzzle, forks, send_from }
+import ../playing { barn_puzzle, forks, pencil_in, send_from }
 
 with test_tabs
 
@@ -41,8 +41,10 @@ test "in the largest village, every place but Home is marked at first" {
 // Not every place is marked at once, so the School's mark is moved to each of the others.
 test "on a phone, no place's mark touches a name or a sign" {
   set_time_limit(120s)
-  tab = open_tab("/?village={each(1, 2, 3)}")
+  (village, guess) = each((1, "2 on Barn–Oak"), (2, "2 on Barn–Forge"), (3, "5 on Barn–Hives"))
+  tab = open_tab("/?village={village}")
   tab.resize(360, 740)
+  pencil_in(tab, [guess])  // That widens the marks.
   mark = tab.bounding_box(css("[aria-label=School] .fork"))
   school = middle(tab.bounding_box(css("[aria-label=School] .green")))
   marks = tab.bounding_boxes(css(".place:not([aria-label=Home]) .green")).map(green => {

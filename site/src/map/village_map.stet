@@ -111,7 +111,7 @@ view Markers() {
 
 fn fork_at(place: PlaceId) -> Fork? {
   if play.stage != :planning or play.ways_from[place].size < 2 { return none }
-  Fork { ways: play.ways_from[place].size }
+  Fork { ways: play.ways_from[place].size, settling: pencil.trial_from.get(place)?.settling }
 }
 
 // That's Tansy in the afternoons, and the player's basket on picking day.

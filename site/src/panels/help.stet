@@ -60,6 +60,15 @@ pub view Key() {
     <Row words="From this place she could go 2 ways, with the gates as they stand.">
       <ForkMark fork={Fork { ways: 2 }}/>
     </Row>
+    <Row words="Starting her here will settle your hunch, whichever way she goes.">
+      <ForkMark fork={Fork { ways: 2, settling: :will }}/>
+    </Row>
+    <Row words="Starting her here might settle it, if she goes the right way.">
+      <ForkMark fork={Fork { ways: 2, settling: :might }}/>
+    </Row>
+    <Row words="Starting her here can't settle it, though you'll learn something.">
+      <ForkMark fork={Fork { ways: 2, settling: :cannot }}/>
+    </Row>
     <Row words="She might come this way.">
       <path class="line" d="M -26 0 h 54" stroke-width="7" stroke-dasharray="0 13"/>
     </Row>

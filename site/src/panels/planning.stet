@@ -1,6 +1,7 @@
 // Setting up an afternoon.
 import widgets/dialog
 import ../outing
+import ../pencil
 import ../play
 import ../rules/forecast { Way }
 import ../rules/plan { most_gates }
@@ -22,7 +23,8 @@ pub view Planning() {
       <button class="link" on.click={play.open_all_gates()}>"Open all"</button>
     }
   </p>
-  if outing.knows_enough { <KnowsEnough/> } else { <Forecast/> }
+  if outing.knows_enough { <KnowsEnough/> }
+  if not outing.knows_enough or pencil.trial is not none { <Forecast/> }
   <div class="actions">
     <button
       class.primary={not outing.knows_enough}
@@ -50,7 +52,7 @@ view Forecast() {
   <div class="forecast">
     <div class="shares" aria-hidden="true">
       for i, way in play.ways key i {
-        <span style.flex-grow={way.hidings} data-tip={described(way)}></span>
+        <span style.flex-grow={way.hidings} data-tip={described(i, way)}></span>
       }
     </div>
     <p>
@@ -69,6 +71,9 @@ view Forecast() {
       }
     </p>
   </div>
+  if pencil.trial is some(trial) {
+    <p class="trial">"This afternoon " <b>{trial.settling.word}</b> " settle your hunch."</p>
+  }
   if @shows_ways { <Ways on.close={@shows_ways = false}/> }
 }
 
@@ -77,13 +82,15 @@ view Ways(on.close) {
   <dialog.Dialog class="light ways" aria-label="The ways that she might go" on.close={on.close()}>
     <h2 tabindex="-1" autofocus>"The ways that she might go"</h2>
     <ol>
-      for i, way in play.ways key i { <li>{described(way)}</li> }
+      for i, way in play.ways key i { <li>{described(i, way)}</li> }
     </ol>
     <footer><button class="primary" on.click={on.close()}>"Close"</button></footer>
   </dialog.Dialog>
 }
 
-fn described(way: Way) -> Text {
+fn described(at: Size, way: Way) -> Text {
   share = "{way.hidings.with_commas()} of {play.findings.hidings_left.with_commas()} hidings"
-  "{words.route(play.level, play.plan.start, way.route)}, in {share}"
+  line = "{words.route(play.level, play.plan.start, way.route)}, in {share}"
+  trial = pencil.trial else return line
+  "{line}. Your hunch fits {trial.fitting[at].with_commas()} of the {way.hidings.with_commas()}."
 }

@@ -1,5 +1,5 @@
 import test_tabs { BrowserTab, css, open_tab }
-import ../playing { barn_puzzle, click_each, draws, send_from }
+import ../playing { barn_puzzle, click_each, draws, forks, pencil_in, send_from, standing }
 
 with test_tabs
 
@@ -108,4 +108,91 @@ test "at each stage, whatever a tooltip says can be found out without a pointer"
     for line in listed { expect tab.count(css("[data-tip='{line}']")) == 1 }
     if has_list { tab.press("escape") }
   }
+}
+
+fn trial(tab: BrowserTab) -> List<Text> { tab.texts(css(".trial")) }
+
+fn listed_ways(tab: BrowserTab) -> List<Text> {
+  tab.click(css(".forecast button"))
+  ways = tab.texts(css("dialog li"))
+  tab.click("Close")
+  ways
+}
+
+// What a place's mark says, and how many signs of this shape it has.
+fn mark(tab: BrowserTab, place: Str, shape: Str) -> (Text, Int) {
+  said = tab.attribute(place, "aria-description") else ""
+  (said, tab.count(css(".place[aria-label='{place}'] .{shape}")))
+}
+
+test "the forecast and the marks say whether an afternoon could settle the hunch" {
+  tab = open_tab(barn_puzzle)
+  send_from(tab, "School", [])
+  tab.click("Next afternoon")
+  expect trial(tab) == [] and tab.count(css(".map .settling")) == 0
+  pencil_in(tab, ["3 on Barn–Oak"])
+  expect trial(tab) == ["This afternoon can't settle your hunch."]
+  expect listed_ways(tab)
+    == ["School → Barn → Oak → Home, in 20 of 20 hidings. Your hunch fits 7 of the 20."]
+
+  tab.click("Church")
+  expect forks(tab) == ["Church 2"] and trial(tab) == ["This afternoon can't settle your hunch."]
+  expect listed_ways(tab) == [
+    "Church → Pond → Home, in 14 of 20 hidings. Your hunch fits 5 of the 14.",
+    "Church → Mill → Home, in 6 of 20 hidings. Your hunch fits 2 of the 6.",
+  ]
+
+  click_each(tab, ["Home–Oak", "Barn"])
+  expect forks(tab) == ["Barn 2", "Church 2", "School 2"]
+  expect mark(tab, "Barn", "half-moon") == ("2 ways, might settle your hunch", 1)
+  expect mark(tab, "School", "half-moon") == ("2 ways, might settle your hunch", 1)
+  expect mark(tab, "Church", "cross") == ("2 ways, can't settle your hunch", 1)
+  expect trial(tab) == ["This afternoon might settle your hunch."]
+  expect listed_ways(tab) == [
+    "Barn → Pond → Home, in 14 of 20 hidings. Your hunch fits 1 of the 14.",
+    "Barn → Oak → Pond → Home, in 6 of 20 hidings. Your hunch fits 6 of the 6.",
+  ]
+}
+
+test "a hunch that's certain or ruled out has nothing left to settle" {
+  tab = open_tab(barn_puzzle)
+  pencil_in(tab, [each("3 on Barn–Oak", "3 on Home–Oak")])
+  send_from(tab, "School", [])
+  send_from(tab, "Barn", ["Home–Oak"])
+  click_each(tab, ["Church"])
+  expect forks(tab).has("Church 2") and tab.count(css(".map .settling")) == 0 and trial(tab) == []
+  expect listed_ways(tab)
+    == ["Church → Pond → Home, in 4 of 6 hidings", "Church → Mill → Home, in 2 of 6 hidings"]
+}
+
+test "an afternoon that will settle the hunch does, and the hunch costs no rosette" {
+  tab = open_tab(barn_puzzle)
+  send_from(tab, "School", [])
+  send_from(tab, "Barn", ["Home–Oak"])
+  pencil_in(tab, ["2 on Barn–School"])
+  expect standing(tab) == "Your hunch fits 1 of 6 hidings."
+  click_each(tab, ["School", "Open all", "Barn–Oak", "Pond–School"])
+  expect forks(tab) == ["Church 2", "School 3"]
+  expect mark(tab, "Church", "half-moon") == ("2 ways, might settle your hunch", 1)
+  expect mark(tab, "School", "tick") == ("3 ways, will settle your hunch", 1)
+  expect trial(tab) == ["This afternoon will settle your hunch."]
+
+  click_each(tab, ["Send her home", "Skip to the end"])
+  expect standing(tab) == "Your hunch is certain."
+  tab.click("Next afternoon")
+  expect forks(tab) == []
+  click_each(tab, ["Go picking", "School", "Barn", "Oak", "Home", "Set out"])
+  expect tab.count(css(".won")) == 3 and tab.is_visible("Your hunch was right.")
+}
+
+test "once the player knows enough, the forecast stays only while there's a hunch to settle" {
+  tab = open_tab("/?village=1&puzzle=71")
+  while tab.is_visible("Ask Gran") {
+    click_each(tab, ["Ask Gran", "Send her home", "Skip to the end", "Next afternoon"])
+  }
+
+  expect tab.count(css(".good-news")) == 1 and tab.count(css(".forecast")) == 0
+  pencil_in(tab, [css("[data-patch='3'] li:first-child button")])
+  expect standing(tab) == "Your hunch fits 2 of 3 hidings."
+  expect tab.count(css(".good-news")) == 1 and tab.count(css(".forecast, .trial")) == 2
 }

@@ -125,3 +125,22 @@ pub fn patch_list(
 
   rows.sorted().sorted_by(row => -row.1)
 }
+
+// A way settles a hunch if all of that way's hidings fit, or none do.
+pub fn settling(
+  level: Level,
+  start: PlaceId,
+  closed: [LaneId],
+  possible: [List<Minutes>],
+  guess: Map<Int, LaneId>,
+) -> Text {
+  routes = routes_home(level, start, closed)
+  var answers = Map<Route, Set<Bool>>()
+  for felt in possible {
+    does_fit = fitting(level, [felt], guess).size == 1
+    _ = answers.get_or_insert(her_choice(routes, felt), Set<Bool>()).add(does_fit)
+  }
+
+  if answers.all((_, given) => given.size == 1) { return "will" }
+  if answers.any((_, given) => given.size == 1) { "might" } else { "can't" }
+}
