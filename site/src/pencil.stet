@@ -1,8 +1,10 @@
 // The open game's hunch, and what follows from it.
 import ./library
+import ./outing
 import ./play
 import ./rules/hunch { Hunch }
 import ./rules/levels { Handfuls }
+import ./rules/picking { Prospect }
 import ./rules/standing { Standing, standing_after, standing_now }
 import ./rules/trial { Trial, trials }
 import ./rules/village { LaneId }
@@ -30,6 +32,15 @@ pub live trial_from: List<Trial> = if play.stage == :planning and @standing is s
 }
 
 pub live trial: Trial? = @trial_from.get(play.plan.start)
+
+live supposed = @hunch.supposed_in(play.level.village, play.game.notebook)
+
+// What the walk that's being drawn gathers if the hunch is right. It's none if it can't be right.
+pub live prospect: Prospect? = if @hunch.is_empty() or @supposed.hidings.is_empty() {
+  none
+} else {
+  outing.walk.map(walk => walk.prospect(play.level, @supposed))
+}
 
 pub fn press(patch: Handfuls, lane: LaneId) { change_to(@hunch.toggled(patch, lane)) }
 

@@ -79,6 +79,12 @@ pub fn prospect(level: Level, outlook: Prospect, hidings_left: Size) -> Text {
   "{gathers} It gets them in {outlook.fills.with_commas()} of {hidings_left.with_commas()} hidings."
 }
 
+pub fn hunch_prospect(outlook: Prospect) -> Text {
+  (least, most) = (outlook.least, outlook.most)
+  gathered = if least == most { handfuls(least) } else { "{span(least, most)} handfuls" }
+  "If your hunch is right, it gathers {gathered}."
+}
+
 pub fn verdict(level: Level, picking: Picking) -> Str {
   if picking.was_sure { return "Jam for tea!" }
   if picking.handfuls >= level.basket { "A lucky basketful!" } else { "Tansy keeps her secret" }

@@ -1,6 +1,7 @@
 // Planning the one walk with the basket.
 import ../map/basket { Basket }
 import ../outing
+import ../pencil
 import ../play
 import ../words
 
@@ -17,6 +18,7 @@ pub view PickingDay() {
           if not outing.is_home { ", and not home yet" }
         </p>
         <p>{words.prospect(play.level, prospect, play.game.findings.hidings_left)}</p>
+        if pencil.prospect is some(supposed) { <p>{words.hunch_prospect(supposed)}</p> }
       </div>
     </div>
   } else {

@@ -1,5 +1,5 @@
 import test_tabs { css, open_tab }
-import ../playing { barn_puzzle, click_each, draws, send_from, solve_barn_puzzle }
+import ../playing { barn_puzzle, click_each, draws, pencil_in, send_from, solve_barn_puzzle }
 
 with test_tabs
 
@@ -95,4 +95,25 @@ test "in the larger villages, the page knows enough on just the afternoon that G
   tab.click("Set out")
   expect tab.is_visible("Jam for tea!") and tab.count(css(".basket .picked")) == basket
   expect tab.count(css(".handful")) == in_hedges
+}
+
+test "the outlook adds what the walk gathers if the hunch is right, while any hiding fits it" {
+  tab = open_tab(barn_puzzle)
+  pencil_in(tab, ["3 on Mill–Pond"])
+  send_from(tab, "School", [])
+  click_each(tab, ["Go picking", "School", "Barn", "Oak", "Home"])
+  outlook: List<Text> = [
+    "15 of 22 minutes",
+    "It gathers 3–5 handfuls, and you need 5. It gets them in 6 of 20 hidings.",
+  ]
+  expect tab.texts(css(".report p")) == outlook
+  tab.click("3 on Barn–Oak")
+  expect tab.texts(css(".report p"))
+    == outlook + ["If your hunch is right, it gathers 3–5 handfuls."]
+  tab.click("2 on Barn–School")
+  expect tab.texts(css(".report p")) == outlook + ["If your hunch is right, it gathers 5 handfuls."]
+  tab.click("2 on Oak–Pond")
+  expect tab.texts(css(".report p")) == outlook + ["If your hunch is right, it gathers 3 handfuls."]
+  tab.click("Rub out all")
+  expect tab.texts(css(".report p")) == outlook
 }
