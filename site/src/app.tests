@@ -95,6 +95,16 @@ test "the rules can be read at any time" {
   expect not tab.is_visible("first in the alphabet")
 }
 
+test "How to play explains hunches, and its key has their marks" {
+  tab = open_tab("/")
+  tab.click("How to play")
+  expect tab.is_visible("Stuck? Pencil in a hunch.") and tab.is_visible("Then test it.")
+  expect tab.count(css("dialog .key .fork-board")) == 4
+  for sign in ["pencil-tag", "tick", "half-moon", "cross"] {
+    expect tab.count(css("dialog .key .{sign}")) == 1
+  }
+}
+
 test "the goal gives each village's patches and basket" {
   tab = open_tab("/?village=3")
   expect tab.has_text(css(".goal"), "4 blackberry patches, of 5, 4, 3 and 2 handfuls,")

@@ -32,6 +32,14 @@ pub view Help(on.close) {
       "."
     </p>
     <p>
+      <b>"Stuck? Pencil in a hunch."</b>
+      " The notebook's Patches tab lists the lanes where each patch could still lie. Press one to pencil the patch there, and again to rub it out. The notebook says how many hidings fit your hunch, until it's certain or ruled out. A hunch costs nothing, and Tansy takes no notice of it."
+    </p>
+    <p>
+      <b>"Then test it."</b>
+      " While you plan, the map numbers each place from which she could go more than one way. A way settles your hunch if all of its hidings fit, or none do. The marks and the forecast say whether an afternoon will settle it, might or can't. When you go picking, you'll see what your walk gathers if the hunch is right."
+    </p>
+    <p>
       "A full basket wins a rosette. There's a second if the notebook was sure of it, and a third if you also took no more afternoons than Gran would, without asking her. Every puzzle can be won without guessing."
     </p>
     <Key/>
