@@ -4,23 +4,23 @@
 import assert from "node:assert/strict"
 import { withChromium } from "./support/chromium.mjs"
 
-// These are the pairs in site/src/secrecy.tests.
+// These are the pairs in site/src/secrecy.tests. The hunch is right in just the first of each.
 const pairs = [
-  { village: 1, puzzles: [0, 22], walk: ["Pond", "Barn", "Oak", "Home"] },
-  { village: 2, puzzles: [43, 1763], walk: ["Well", "Dovecote", "Mill", "Home"] },
-  { village: 3, puzzles: [1234, 57586], walk: ["Pond", "Oak", "Orchard", "Home"] },
+  { village: 1, puzzles: [0, 22], hunch: "3 on Barn–Oak", walk: ["Pond", "Barn", "Oak", "Home"] },
+  { village: 2, puzzles: [43, 1763], hunch: "4 on Barn–Forge", walk: ["Well", "Dovecote", "Mill", "Home"] },
+  { village: 3, puzzles: [1234, 57586], hunch: "5 on Barn–Hives", walk: ["Pond", "Oak", "Orchard", "Home"] },
 ]
 
 // The game is seen in Your games as the open one and as a kept one, before and after it's begun.
-function pressesBeforePicking(walk) {
+function pressesBeforePicking(hunch, walk) {
   return [
     "Your games", "Close", "New puzzle", "Your games", "the kept game",
-    "How to play", "Got it", "Lanes", "Diary", "Barn", "Home",
+    "How to play", "Got it", "Lanes", "Diary", "Barn", "Home", "Patches", hunch,
     "Ask Gran", "Send her home", "Your games", "Close", "Skip to the end", "Lanes",
-    "Next afternoon", "Ask Gran", "Send her home", "Skip to the end",
+    "Next afternoon", "Patches", "Ask Gran", "Send her home", "Skip to the end",
     "Your games", "Close", "New puzzle", "Start afresh", "Your games", "the kept game",
     "Next afternoon", "Ask Gran", "Diary", "the forecast's ways", "Close",
-    "Go picking", ...walk, "Set out",
+    "Patches", "Go picking", ...walk, "Set out",
   ]
 }
 
@@ -74,9 +74,9 @@ async function firstDifference(pages) {
 }
 
 await withChromium(process.env.SITE, async open => {
-  for (const { village, puzzles, walk } of pairs) {
+  for (const { village, puzzles, hunch, walk } of pairs) {
     const pages = await Promise.all(puzzles.map(puzzle => open(`/?village=${village}&puzzle=${puzzle}`, removeChance)))
-    for (const label of [null, ...pressesBeforePicking(walk)]) {
+    for (const label of [null, ...pressesBeforePicking(hunch, walk)]) {
       if (label) await Promise.all(pages.map(run => run(press, label)))
       const difference = await firstDifference(pages)
       assert(!difference, `In village ${village}, after ${label ?? "loading"}, the pages differ:\n${difference}`)

@@ -206,3 +206,34 @@ test "a hunch still works when it can't be saved" {
   tab.click("2 on Barn–School")
   expect standing(tab) == "Your hunch fits 7 of 20 hidings."
 }
+
+// All that the page says of the game itself. A tooltip's second sentence is about the hunch.
+fn the_game_itself(tab: BrowserTab) -> List<Text> {
+  said = tab.texts(css(".today h2, .setup, .report p, .hidings, .limits td, .fork-ways, .won"))
+  ways = List.filled_by(tab.count(css(".shares > *")), way => {
+    tip = tab.attribute(css(".shares > :nth-child({way + 1})"), "data-tip") else ""
+    "{tip.cut('.').0}"
+  })
+
+  said.filter(line => not line.contains("hunch")) + ways
+}
+
+test "a game goes the same way with a hunch, right or wrong, as with none" {
+  set_time_limit(120s)
+  tabs = [open_tab(barn_puzzle), open_tab(barn_puzzle, browser: "elsewhere")]
+  pencil_in(tabs[0], [each("3 on Barn–Oak", "3 on Mill–Pond"), "2 on Barn–School"])
+  moves: List<List<Str>> = [
+    ["Lanes"],
+    ["Ask Gran"],
+    ["Send her home", "Skip to the end"],
+    ["Next afternoon", "Ask Gran"],
+    ["Go picking", "School", "Barn", "Oak", "Home"],
+    ["Set out", "Chance it"],
+  ]
+  for labels in moves {
+    for tab in tabs { click_each(tab, labels) }
+    expect the_game_itself(tabs[0]) == the_game_itself(tabs[1])
+  }
+
+  expect tabs[0].stored(:local, games_key) == tabs[1].stored(:local, games_key)
+}

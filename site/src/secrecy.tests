@@ -10,6 +10,7 @@ with test_tabs
 const counted = [
   "*", ".tree", ".pip", ".certain", ".handful", ".narrowed", ".closed", ".footprints", ".trail",
   ".passed-up", ".better-walk", ".picking", ".picked", ".possible", ".primary", ".good-news",
+  ".hatching", ".pencilled", ".spot", ".fork", ".tick", ".half-moon", ".cross",
 ]
 
 fn attribute_of(tab: BrowserTab, selector: Str, name: Str) -> Text {
@@ -41,23 +42,25 @@ fn all_that_shows(tab: BrowserTab, level: Level) -> List<Text> {
 }
 
 // In each pair, the berries are on different lanes, and Gran needs a different number of
-// afternoons. But her first two plans send Tansy the same ways.
+// afternoons. But her first two plans send Tansy the same ways. The hunch is right in just the
+// first.
 test "until the picking, two puzzles that send her the same ways look the same" {
   set_time_limit(240s)
-  (village, puzzles, walk) = each(
-    (1, [0, 22], ["Pond", "Barn", "Oak", "Home"]),
-    (2, [43, 1763], ["Well", "Dovecote", "Mill", "Home"]),
-    (3, [1234, 57586], ["Pond", "Oak", "Orchard", "Home"]),
+  (village, puzzles, hunch, walk) = each(
+    (1, [0, 22], "3 on Barn–Oak", ["Pond", "Barn", "Oak", "Home"]),
+    (2, [43, 1763], "4 on Barn–Forge", ["Well", "Dovecote", "Mill", "Home"]),
+    (3, [1234, 57586], "5 on Barn–Hives", ["Pond", "Oak", "Orchard", "Home"]),
   )
   level = levels[village - 1]
   tabs = puzzles.map(puzzle => open_tab("/?village={village}&puzzle={puzzle}", browser: "{puzzle}"))
   moves: List<List<Str>> = [
     [],
+    ["Patches", hunch],
     ["Ask Gran", "Send her home"],
     ["Skip to the end", "Lanes"],
     ["Next afternoon", "Ask Gran", "Send her home", "Skip to the end"],
     ["Next afternoon", "Ask Gran", "Diary"],
-    ["Go picking"] + walk,
+    ["Patches", "Go picking"] + walk,
     ["Set out"],
   ]
   for labels in moves {
@@ -69,4 +72,5 @@ test "until the picking, two puzzles that send her the same ways look the same" 
   for tab in tabs { tab.click("Chance it") }
   expect tabs[0].texts(css(".report p"))[0] != tabs[1].texts(css(".report p"))[0]
   expect map_as_drawn(tabs[0], level) != map_as_drawn(tabs[1], level)
+  expect tabs[0].is_visible("Your hunch was right.") and tabs[1].is_visible("Your hunch was wrong.")
 }

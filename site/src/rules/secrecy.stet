@@ -4,8 +4,10 @@ part of game
 
 import ./forecast { forecasts }
 import ./gran
+import ./hunch { Hunch }
 import ./picking { is_allowed }
 import ./progress { progress }
+import ./standing { standing_after, standing_now }
 
 // Each afternoon was set up alike, and she took the same lanes.
 pub spec fn went_the_same_ways(diary: [Afternoon], other: [Afternoon]) -> Bool {
@@ -42,6 +44,18 @@ pub proof fn keeps_her_secret(one: Game, other: Game, plan: Plan, walk: Walk) {
       one.level.village,
       still_possible(hidings, one.diary[..day + 1]),
     )
+  }
+}
+
+// Nor does the notebook tell a true hunch from a false one. The lists, the trials and the outlook
+// for a hunch are all worked out from these notebooks, and never see the game.
+pub proof fn keeps_it_from_a_hunch(one: Game, other: Game, hunch: Hunch, days: Size) {
+  require identical(one.level, other.level) and went_the_same_ways(one.diary, other.diary)
+  require days <= one.diary.size
+  claim one.notebook_after(days).hidings == other.notebook_after(days).hidings
+  claim standing_after(one, hunch, days) == standing_after(other, hunch, days)
+  claim if one.picking is none and other.picking is none {
+    standing_now(one, hunch) == standing_now(other, hunch)
   }
 }
 
