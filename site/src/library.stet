@@ -16,6 +16,7 @@ import ./rules/saved_hunches { SavedHunches, saved_hunch }
 import ./rules/shelf { SavedGame, Shelf, restore, saved_form }
 
 live slot = storage.slot("the-long-way-home", Shelf {}, on.outside_change: catch_up())
+
 live hunch_slot =
   storage.slot("the-long-way-home-hunches", SavedHunches {}, on.outside_change: pencil.catch_up())
 

@@ -36,8 +36,8 @@ pub fn standing(tab: BrowserTab) -> Text { tab.texts(css(".hunch p")).join("") }
 
 // Each marked place and the number that it shows, such as "Church 2".
 pub fn forks(tab: BrowserTab) -> List<Text> {
-  tab.texts(css(".place .name")).flat_map(name =>
-    tab.texts(css(".place[aria-label='{name}'] .fork")).map(ways => "{name} {ways}")
+  tab.texts(css(".place .name")).flat_map(
+    name => tab.texts(css(".place[aria-label='{name}'] .fork")).map(ways => "{name} {ways}")
   )
 }
 

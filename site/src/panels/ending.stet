@@ -25,7 +25,9 @@ pub view Ending() {
         <p>"{words.route(play.level, better.start(), better.route)} would have filled it."</p>
       }
       if pencil.standing is some(standing) {
-        <p>if standing == :certain { "Your hunch was right." } else { "Your hunch was wrong." }</p>
+        <p>
+          if standing == :certain { "Your hunch was right." } else { "Your hunch was wrong." }
+        </p>
       }
       <p class="muted">{words.pace(play.game)}</p>
     </div>

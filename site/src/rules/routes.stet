@@ -24,6 +24,7 @@ pub fn Survey.route_from(self, start: PlaceId) -> Route? {
   require start < @village.place_count
   claim (result is not none) == has_way_home(@village, @closed, start)
   claim if result is some(route) { is_her_choice(@village, @felt, @closed, start, route) }
+  claim if result is some(route) { takes_best_exits(self, start, route) }
 
   prove every other: Route {
     if leads_home(@village, @closed, start, other) { @distances[start] is not none }
@@ -83,6 +84,18 @@ pub fn Exits.new(survey: Survey) -> Exits {
 
   var lanes = List<LaneId?>.filled(survey.village.place_count, none)
   for id, lane in survey.village.lanes {
+    invariant lanes.size == survey.village.place_count
+    invariant every place, exit in lanes {
+      match exit {
+        some(best) => best < id and is_best_exit(survey, place, best)
+        none => every earlier in 0..id {
+          not is_downhill(
+            survey.village, survey.felt, survey.closed, survey.distances, place, earlier,
+          )
+        }
+      }
+    }
+
     if survey.closed.has(id) { continue }
     from = survey.distances[lane.from] else continue
     to = survey.distances[lane.to] else continue
@@ -96,10 +109,21 @@ pub fn Exits.new(survey: Survey) -> Exits {
 // Whether this is the way that she walks from `start`.
 pub fn Exits.lead_along(self, start: PlaceId, route: [LaneId]) -> Bool {
   require start < @survey.village.place_count
-  claim result == is_her_choice(@survey.village, @survey.felt, @survey.closed, start, route)
+  claim result == takes_best_exits(@survey, start, route)
+  claim if result {
+    is_her_choice(@survey.village, @survey.felt, @survey.closed, start, route)
+  }
+
+  proof if takes_best_exits(@survey, start, route) {
+    best_exits_are_her_choice(@survey, start, route)
+  }
 
   var place = start
-  for lane in route {
+  for at, lane in route {
+    invariant place < @survey.village.place_count
+    invariant takes_best_exits(@survey, start, route)
+      == takes_best_exits(@survey, place, route[at..])
+
     if @lanes[place] != lane { return false }
     place = @survey.village.lanes[lane].other_end(place)
   }
@@ -114,10 +138,35 @@ spec fn is_best_exit(survey: Survey, place: PlaceId, lane: Int) -> Bool {
   }
 }
 
-spec fn takes_best_exits(survey: Survey, start: PlaceId, route: [LaneId]) -> Bool {
+pub spec fn takes_best_exits(survey: Survey, start: PlaceId, route: [LaneId]) -> Bool {
   lane = route.first() else return start == survey.village.home
   is_best_exit(survey, start, lane)
     and takes_best_exits(survey, survey.village.lanes[lane].other_end(start), route[1..])
+}
+
+// A route that takes the best exit from each place is her choice.
+proof fn best_exits_are_her_choice(survey: Survey, start: PlaceId, route: [LaneId]) {
+  require start < survey.village.place_count and takes_best_exits(survey, start, route)
+  claim is_her_choice(survey.village, survey.felt, survey.closed, start, route)
+
+  goes_downhill(survey, start, route)
+  prove every other: Route {
+    if leads_home(survey.village, survey.closed, start, other) {
+      is_preferred(survey.felt, route, other)
+    }
+  } by {
+    beats(survey, start, route, other)
+  }
+}
+
+proof fn goes_downhill(survey: Survey, start: PlaceId, route: [LaneId]) {
+  require start < survey.distances.size and takes_best_exits(survey, start, route)
+  claim leads_home(survey.village, survey.closed, start, route)
+  claim survey.distances[start] is some(known) and felt_length(survey.felt, route) == known
+
+  if route.first() is some(lane) {
+    goes_downhill(survey, survey.village.lanes[lane].other_end(start), route[1..])
+  }
 }
 
 // No route home is shorter than its start's distance, since no lane is a shortcut.

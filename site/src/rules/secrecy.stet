@@ -7,7 +7,7 @@ import ./gran
 import ./hunch { Hunch }
 import ./picking { is_allowed }
 import ./progress { progress }
-import ./standing { standing_after, standing_now }
+import ./standing { standing_after }
 
 // Each afternoon was set up alike, and she took the same lanes.
 pub spec fn went_the_same_ways(diary: [Afternoon], other: [Afternoon]) -> Bool {
@@ -52,10 +52,24 @@ pub proof fn keeps_her_secret(one: Game, other: Game, plan: Plan, walk: Walk) {
 pub proof fn keeps_it_from_a_hunch(one: Game, other: Game, hunch: Hunch, days: Size) {
   require identical(one.level, other.level) and went_the_same_ways(one.diary, other.diary)
   require days <= one.diary.size
+  require every mark in hunch.pencilled { mark.lane < one.level.village.lanes.size }
   claim one.notebook_after(days).hidings == other.notebook_after(days).hidings
   claim standing_after(one, hunch, days) == standing_after(other, hunch, days)
-  claim if one.picking is none and other.picking is none {
-    standing_now(one, hunch) == standing_now(other, hunch)
+
+  prove every day in 0..=one.diary.size {
+    still_possible(all_hidings(one.level), one.diary[..day])
+      == still_possible(all_hidings(other.level), other.diary[..day])
+  } by {
+    leaves_the_same(all_hidings(one.level), one.diary[..day], other.diary[..day])
+  }
+}
+
+pub proof fn leaves_the_same(hidings: [Hiding], diary: [Afternoon], other: [Afternoon]) {
+  require went_the_same_ways(diary, other)
+  claim still_possible(hidings, diary) == still_possible(hidings, other)
+
+  if diary.size > 0 {
+    leaves_the_same(hidings, diary[..diary.size - 1], other[..other.size - 1])
   }
 }
 

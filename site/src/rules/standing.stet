@@ -1,7 +1,8 @@
 // How a hunch stands on a page of the diary.
 import ./game { Game, still_possible }
-import ./hidings { all_hidings }
+import ./hidings { Hiding, all_hidings }
 import ./hunch { Hunch, fits }
+import ./village { Village }
 
 // `afternoon` counts from 1. It's 0 for a hunch that no hiding could ever have fitted.
 pub type Standing =
@@ -14,6 +15,12 @@ pub type Standing =
 pub spec fn is_right(game: Game, hunch: Hunch) -> Bool {
   all_hidings(game.level).get(game.puzzle.number) is some(secret)
     and fits(game.level.village, secret, hunch)
+}
+
+// Some of the hidings fit the hunch, and some don't.
+pub spec fn is_undecided(village: Village, hidings: [Hiding], hunch: Hunch) -> Bool {
+  (any hiding in hidings { fits(village, hiding, hunch) })
+    and any hiding in hidings { not fits(village, hiding, hunch) }
 }
 
 spec fn count_after(game: Game, hunch: Hunch, days: Int) -> Int {
@@ -29,11 +36,10 @@ pub fn standing_after(game: Game, hunch: Hunch, days: Size) -> Standing {
     :open(fitting, hidings) =>
       fitting == count_after(game, hunch, days) and hidings == left and 0 < fitting < left
     :certain => count_after(game, hunch, days) == left
-    :ruled_out(afternoon) =>
-      afternoon <= days
-        and count_after(game, hunch, days) == 0
-        and count_after(game, hunch, afternoon) == 0
-        and every earlier in 0..afternoon { count_after(game, hunch, earlier) > 0 }
+    :ruled_out(afternoon) => afternoon <= days
+      and count_after(game, hunch, days) == 0
+      and count_after(game, hunch, afternoon) == 0
+      and every earlier in 0..afternoon { count_after(game, hunch, earlier) > 0 }
     :ruled_out_by_picking => false
   }
 
@@ -63,10 +69,16 @@ fn fitting_after(game: Game, hunch: Hunch, days: Size) -> Size {
 pub fn standing_now(game: Game, hunch: Hunch) -> Standing {
   claim if result == :certain { is_right(game, hunch) }
   claim if result is :ruled_out(_) | :ruled_out_by_picking { not is_right(game, hunch) }
-  claim if game.picking is not none { result is not :open(_, _) }
+  claim if game.picking is none { result == standing_after(game, hunch, game.diary.size) }
+  claim (result is :open(_, _))
+    == (game.picking is none and is_undecided(game.level.village, game.notebook.hidings, hunch))
 
   seen = standing_after(game, hunch, game.diary.size)
   picking = game.picking else return seen
   if seen is not :open(_, _) { return seen }
-  if hunch.is_true_of(game.level.village, picking.secret) { :certain } else { :ruled_out_by_picking }
+  if hunch.is_true_of(game.level.village, picking.secret) {
+    :certain
+  } else {
+    :ruled_out_by_picking
+  }
 }

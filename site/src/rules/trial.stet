@@ -1,13 +1,13 @@
 // Whether an afternoon would settle a hunch.
 import ./choice { is_her_choice }
-import ./forecast { Way, are_counted, count_along, forecasts }
-import ./game { Game }
-import ./hidings { Hiding }
+import ./forecast { Way, are_counted, count_along, forecasts, unlisted_is_new }
+import ./game { Afternoon, Game, leaves_the_same, still_possible }
+import ./hidings { Hiding, all_hidings }
 import ./hunch { Hunch, fits }
 import ./notebook { Notebook }
 import ./plan { Plan }
-import ./standing { standing_now }
-import ./village { LaneId, PlaceId }
+import ./standing { is_undecided }
+import ./village { LaneId, PlaceId, Route }
 
 pub table Settling | word: Str {
   will             | "will"
@@ -62,6 +62,16 @@ pub fn trials(plan: Plan, notebook: Notebook, ways_from: [List<Way>], hunch: Hun
   }
 
   fitting_from = forecasts(plan, hunch.supposed_in(plan.village, notebook).hidings)
+  prove every start, ways in ways_from {
+    if are_counted(ways, plan, start, notebook.hidings) {
+      is_true_trial(trial_of(ways, fitting_from[start]), ways, plan, start, notebook.hidings, hunch)
+    }
+  } by {
+    if are_counted(ways, plan, start, notebook.hidings) {
+      counts_tell(ways, fitting_from[start], plan, start, notebook.hidings, hunch)
+    }
+  }
+
   List.filled_by(ways_from.size, start => trial_of(ways_from[start], fitting_from[start]))
 }
 
@@ -80,22 +90,82 @@ fn hidings_along(ways: [Way], route: [LaneId]) -> Int {
 
 fn is_all_or_none(some_of: Int, whole: Int) -> Bool { some_of == 0 or some_of == whole }
 
-// Wherever the berries are, an afternoon that will settle a hunch does, and one that can't doesn't.
-pub proof fn keeps_its_word(game: Game, plan: Plan, hunch: Hunch) {
-  require game.can_watch() and plan.village == game.level.village
+// The two forecasts' counts are enough to tell which ways settle the hunch.
+proof fn counts_tell(
+  ways: [Way],
+  fitting_ways: [Way],
+  plan: Plan,
+  start: PlaceId,
+  hidings: [Hiding],
+  hunch: Hunch,
+) {
+  spec supposed = hidings.filter(hiding => fits(plan.village, hiding, hunch))
 
-  spec ways_from = forecasts(plan, game.notebook.hidings)
-  spec promised = trials(plan, game.notebook, ways_from, hunch)[plan.start].settling
-  claim if promised == :will {
-    standing_now(after_watching(game, plan), hunch) is not :open(_, _)
-  }
+  require are_counted(ways, plan, start, hidings)
+    and are_counted(fitting_ways, plan, start, supposed)
 
-  claim if promised == :cannot {
-    standing_now(after_watching(game, plan), hunch) is :open(_, _)
+  claim is_true_trial(trial_of(ways, fitting_ways), ways, plan, start, hidings, hunch)
+
+  prove every way in ways {
+    hidings_along(fitting_ways, way.route) == count_along(plan, start, supposed, way.route)
+      and is_all_or_none(hidings_along(fitting_ways, way.route), way.hidings)
+        == settles(plan, start, hidings, hunch, way.route)
+  } by {
+    unlisted_is_new(fitting_ways, plan, start, supposed, way.route)
+    settles_by_count(plan, start, hidings, hunch, way.route)
   }
 }
 
-fn after_watching(take game: Game, plan: Plan) -> Game {
-  game.watch(plan)
-  game
+proof fn settles_by_count(
+  plan: Plan,
+  start: PlaceId,
+  hidings: [Hiding],
+  hunch: Hunch,
+  route: Route,
+) {
+  spec supposed = hidings.filter(hiding => fits(plan.village, hiding, hunch))
+  spec fitting = count_along(plan, start, supposed, route)
+  claim settles(plan, start, hidings, hunch, route)
+    == (fitting == 0 or fitting == count_along(plan, start, hidings, route))
+}
+
+// Wherever the berries are, an afternoon that will settle a hunch does, and one that can't doesn't.
+// The conditions are what Game.watch, forecasts and trials claim, and standing_now claims that a
+// hunch is open just while it's undecided.
+pub proof fn keeps_its_word(
+  before: Game,
+  spent: Afternoon,
+  after: Game,
+  ways: [Way],
+  trial: Trial,
+  hunch: Hunch,
+) {
+  spec plan = spent.plan
+
+  require identical(after.level, before.level) and after.diary == before.diary + [spent]
+  require are_counted(ways, plan, plan.start, before.notebook.hidings)
+  require is_true_trial(trial, ways, plan, plan.start, before.notebook.hidings, hunch)
+
+  claim if trial.settling == :will {
+    not is_undecided(plan.village, after.notebook.hidings, hunch)
+  }
+
+  claim if trial.settling == :cannot { is_undecided(plan.village, after.notebook.hidings, hunch) }
+
+  // What's left is the hidings of the way that she went, which was one of those that were listed.
+  prove after.diary[..before.diary.size] == before.diary
+  leaves_the_same(all_hidings(before.level), after.diary[..before.diary.size], before.diary)
+  prove all_hidings(after.level) == all_hidings(before.level)
+  prove still_possible(all_hidings(after.level), after.diary[..after.diary.size - 1])
+    == before.notebook.hidings
+  prove after.diary.last() == spent
+  prove after.notebook.hidings
+    == before.notebook.hidings.filter(hiding => plan.sends_her_along(hiding, spent.route))
+  prove after.notebook.hidings == before.notebook.hidings.filter(
+    hiding => is_her_choice(plan.village, hiding, plan.closed, plan.start, spent.route)
+  )
+  unlisted_is_new(ways, plan, plan.start, before.notebook.hidings, spent.route)
+  prove any way in ways { way.route == spent.route }
+  prove settles(plan, plan.start, before.notebook.hidings, hunch, spent.route)
+    == not is_undecided(plan.village, after.notebook.hidings, hunch)
 }

@@ -2,6 +2,7 @@ import random
 import ./levels { levels }
 import ./model
 import ./puzzle { Puzzle }
+import ./standing { standing_now }
 
 test "all through a random game, each place's trial is the model's, and comes true" {
   set_time_limit(120s)
