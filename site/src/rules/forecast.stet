@@ -45,13 +45,8 @@ pub fn forecasts(plan: Plan, hidings: [Hiding]) -> List<List<Way>> {
     survey = Survey(plan.village, hiding, plan.closed)
     exits = Exits(survey)
     for start in 0..plan.village.place_count {
-      invariant ways_from.size == plan.village.place_count
       invariant every place in 0..start {
         are_counted(ways_from[place], plan, place, hidings[..at + 1])
-      }
-
-      invariant every place in start..ways_from.size {
-        are_counted(ways_from[place], plan, place, hidings[..at])
       }
 
       spec before = ways_from[start]
@@ -73,11 +68,9 @@ fn count_her_way(edit ways: List<Way>, exits: Exits, start: PlaceId) {
 
   if ways.find_where(way => exits.lead_along(start, way.route)) is some(at) {
     ways[at].hidings += 1
-    prove is_tallied(old ways, ways, ways[at].route)
   } else {
     route = exits.survey.route_from(start) else panic("a plan cuts no place off")
     ways.push(Way { route, hidings: 1 })
-    prove is_tallied(old ways, ways, ways[ways.size - 1].route)
   }
 }
 

@@ -84,7 +84,6 @@ pub fn Exits.new(survey: Survey) -> Exits {
 
   var lanes = List<LaneId?>.filled(survey.village.place_count, none)
   for id, lane in survey.village.lanes {
-    invariant lanes.size == survey.village.place_count
     invariant every place, exit in lanes {
       match exit {
         some(best) => best < id and is_best_exit(survey, place, best)
@@ -120,7 +119,6 @@ pub fn Exits.lead_along(self, start: PlaceId, route: [LaneId]) -> Bool {
 
   var place = start
   for at, lane in route {
-    invariant place < @survey.village.place_count
     invariant takes_best_exits(@survey, start, route)
       == takes_best_exits(@survey, place, route[at..])
 

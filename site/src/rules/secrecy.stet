@@ -64,7 +64,7 @@ pub proof fn keeps_it_from_a_hunch(one: Game, other: Game, hunch: Hunch, days: S
   }
 }
 
-pub proof fn leaves_the_same(hidings: [Hiding], diary: [Afternoon], other: [Afternoon]) {
+proof fn leaves_the_same(hidings: [Hiding], diary: [Afternoon], other: [Afternoon]) {
   require went_the_same_ways(diary, other)
   claim still_possible(hidings, diary) == still_possible(hidings, other)
 

@@ -1,7 +1,7 @@
 // Whether an afternoon would settle a hunch.
 import ./choice { is_her_choice }
 import ./forecast { Way, are_counted, count_along, forecasts, unlisted_is_new }
-import ./game { Afternoon, Game, leaves_the_same, still_possible }
+import ./game { Afternoon, Game, still_possible }
 import ./hidings { Hiding, all_hidings }
 import ./hunch { Hunch, fits }
 import ./notebook { Notebook }
@@ -154,11 +154,8 @@ pub proof fn keeps_its_word(
 
   // What's left is the hidings of the way that she went, which was one of those that were listed.
   prove after.diary[..before.diary.size] == before.diary
-  leaves_the_same(all_hidings(before.level), after.diary[..before.diary.size], before.diary)
-  prove all_hidings(after.level) == all_hidings(before.level)
   prove still_possible(all_hidings(after.level), after.diary[..after.diary.size - 1])
     == before.notebook.hidings
-  prove after.diary.last() == spent
   prove after.notebook.hidings
     == before.notebook.hidings.filter(hiding => plan.sends_her_along(hiding, spent.route))
   prove after.notebook.hidings == before.notebook.hidings.filter(
@@ -166,6 +163,8 @@ pub proof fn keeps_its_word(
   )
   unlisted_is_new(ways, plan, plan.start, before.notebook.hidings, spent.route)
   prove any way in ways { way.route == spent.route }
+
+  // So the hunch is decided just when that way settles it.
   prove settles(plan, plan.start, before.notebook.hidings, hunch, spent.route)
     == not is_undecided(plan.village, after.notebook.hidings, hunch)
 }
