@@ -45,11 +45,21 @@ say nothing of what the page draws, or of a call that panics or never ends.
   only tested, as is rounding the other chances.
 - **Tansy won't tell.** Two games in which she went the same ways have the same notebook, diary,
   forecast, advice from Gran and outlook for a walk, wherever their berries are. Until a picking,
-  they have the same figures for Your games too, unless Gran helped in just one. The page can also
-  read the puzzle's number and Gran's number of afternoons, which do depend on the berries. That it
-  gives nothing away before the picking is only tested.
-- **The forecast lists each way that she might go,** once, with the number of hidings that send her
-  along it.
+  a hunch stands the same in both, on every page, and they have the same figures for Your games,
+  unless Gran helped in just one. The page can also read the puzzle's number and Gran's number of
+  afternoons, which do depend on the berries. That it gives nothing away before the picking is only
+  tested.
+- **The forecast lists each way that she might go,** from every place, once, with the number of
+  hidings that send her along it.
+- **A hunch that's called certain is true, and one that's ruled out is false.** It's called certain
+  just when every hiding that's left fits, and the afternoon that's named is the first that left it
+  none. Otherwise its figures are exact. After the picking, it's one or the other.
+- **An afternoon that will settle a hunch always does,** and one that can't never does. It's *will*
+  just when every way settles it, and *can't* just when none does. Each way's number of hidings that
+  fit is exact. That the page asks about the plan that it then sends her on is only tested.
+- **A patch's list has just the lanes where it could lie** if the other pencilled patches are right,
+  and the lane where it's pencilled, each with its true count, and most first. A press pencils, moves
+  or rubs out that patch alone. That a lane is listed once, and that ties go by name, are only tested.
 - **A picking walk's lanes join its places in order,** with no lane twice, and within the village's
   time. A step is refused only if it would break one of those rules, and for the reason that's given.
 - **The picking gathers just what its lanes hold.** It's called sure just when it fills the basket in
@@ -84,7 +94,8 @@ These are checked each time, as the page runs:
 These are only tested:
 
 - All three villages are compared with a slow model: every hiding and every picking walk, and for
-  sample games her routes, the forecast, the crossing out, the handfuls and Gran's number.
+  sample games her routes, the forecast, the crossing out, the handfuls, Gran's number, the patches'
+  lists and how a hunch stands. Will, might and can't are compared in the two smaller villages.
 - Old links and saves keep their meaning. Each village's places and lanes are pinned, and so are the
   berries behind every number. Which puzzles are fair is pinned for all of the smallest village, and
   for a sample of the others.
@@ -92,7 +103,12 @@ These are only tested:
   backwards, at most a quarter of the neighbours have a patch of the same size on the same lane.
 - The page keeps the secret. In each village, two puzzles that send her the same ways are played side
   by side until the picking. test/secrecy.mjs compares all of their HTML after each press, in
-  Chromium, and that includes Your games. It sees her walk only at its start and its end.
+  Chromium. That includes Your games, and a hunch that's right in just one of them. It sees her walk
+  only at its start and its end.
+- A hunch changes nothing else. A game is never told of it, and one is played with and without.
+- A hunch is saved, shared between tabs, fixed by the picking and dropped if it's damaged, even in a
+  tab that has missed the others' saves.
+- On a phone 360 wide, no place's mark or pencil tag touches a name or a milestone, in any village.
 - The address names the game that's open, which is checked after every event in every page test.
 - Your games leads back to a begun game, whatever took its place, by a pointer, the keys or a finger.
 - Two tabs share a game, and a village is as it was left. Within a game, only the player's own
@@ -153,16 +169,18 @@ It's in site/src, apart from the one script in test/.
 
 - rules/ has the game, with no vars or views. Start with choice.stet, which says what a cheapest
   route is, and then plan.stet, notebook.stet and game.stet. picking_rules.stet says what a walk may
-  do, secrecy.stet proves that she won't tell, and model.tests is the slow model. The villages are in
-  levels.stet. A puzzle's number is its hiding's place in a list, and codes.stet scrambles that. So
-  changing a village, the scrambling or how Gran searches would change old links. puzzle.tests and
-  codes.tests are there to notice that.
-- play.stet, outing.stet and library.stet have the page's state, and words.stet has its sentences.
+  do, secrecy.stet proves that she won't tell, and model.tests is the slow model. Hunches are in
+  hunch.stet, standing.stet and trial.stet. The villages are in levels.stet. A puzzle's number is its
+  hiding's place in a list, and codes.stet scrambles that. So changing a village, the scrambling or
+  how Gran searches would change old links. puzzle.tests and codes.tests are there to notice that.
+- play.stet, outing.stet, pencil.stet and library.stet have the page's state, and words.stet has its
+  sentences.
 - map/ draws the village in SVG, and panels/ has the views around it.
 
 It uses Stet's look, data table, tabs, dialogs, toasts, tooltips and icons. It leaves out
 extra/zoomable, since a double click there zooms, and here it's a gate that's closed and opened
 again. The map fits a phone, and the browser's own pinch still works. It has no shortcuts, so it
 doesn't use that widget. Your games is a list of buttons in a dialog, like the diary, and not a data
-table or a menu: it has no columns to sort, and ten rows need most of a phone's screen. A refused move
-is explained above the map and not in a toast, so that the next press clears it.
+table or a menu: it has no columns to sort, and ten rows need most of a phone's screen. The patches'
+lists are buttons too, since each lane is pressed and their order is fixed. A refused move is
+explained above the map and not in a toast, so that the next press clears it.
