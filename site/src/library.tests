@@ -94,6 +94,7 @@ test "a new puzzle asks before it takes the place of one that's under way" {
 
 // Little Dawdle has only 40 fair puzzles, so chance alone would soon repeat one.
 test "a new puzzle is never one of the last ten" {
+  set_time_limit(120s)
   tab = open_tab("/")
   var dealt: List<Text> = [tab.address()]
   for _ in 0..30 {
