@@ -37,9 +37,10 @@ const tag_offsets = [
 const phone_scale = 1.45
 const tag_half_size = Point { x: 14.0, y: 11.0 } * phone_scale
 
-// The tag goes wherever it has most room.
+// Above is best, since it leaves the gate clear. If that's taken, it goes where it has most room.
 fn tag_offset(level: Level, id: LaneId) -> Point {
   sign = curve(level, id).at(0.5)
+  if room_at(level, id, sign + tag_offsets[0] * phone_scale) > 0.0 { return tag_offsets[0] }
   tag_offsets.max_by(offset => room_at(level, id, sign + offset * phone_scale)) else never
 }
 
