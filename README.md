@@ -163,6 +163,21 @@ These are only tested:
 - A hunch is forgotten when its game is dropped, unless a tab that still has the game open saves it
   again. A saved hunch is dropped whole if it can't be read, or if no hiding could ever have fitted it.
 
+## What Gran would have tried
+
+- Each page of the diary can say what Ask Gran would have set up on that afternoon, from the notebook
+  as it stood before the walk. Her gates are listed by name, in the order of the alphabet.
+- Her setup and the player's each get a figure: the most hidings that it could have left, out of
+  those there were before the walk. Hers isn't always the smaller, since she goes by a sample.
+- If she'd have had the player's start and gates, in any order, or thought of nothing, the page says
+  just that.
+- **Before the picking, a setup that she names counts as her help,** and so costs the third rosette.
+  The ticket doesn't say so, but that setup is often still a good one for the next afternoon, and
+  the rosette is for doing without her advice. The page warns of it beside the button. It costs
+  nothing if she'd have done the same or thought of nothing, and nothing after the picking.
+- Asking changes nothing else. The answer isn't saved, and stays until the player leaves that page,
+  or another tab's diary takes the place of this one's.
+
 ## The code
 
 It's in site/src, apart from the one script in test/.
