@@ -2,6 +2,7 @@
 import ./choice { is_her_choice }
 import ./gran
 import ./hidings { Hiding, all_hidings }
+import ./hindsight { Hindsight, compare_with_gran, compares }
 import ./levels { Level }
 import ./notebook { Limits, Notebook, are_within, count_with_berries }
 import ./picking { Walk, gets_home_in_time }
@@ -170,6 +171,24 @@ pub fn Game.ask_gran(edit self) -> Plan? {
   advice = try gran.suggest(@level.village, @notebook)
   @take_help()
   advice
+}
+
+// What she'd have set up on a past afternoon. That may still be good advice for the next one, so
+// until the picking, it counts as her help if she names a plan.
+pub fn Game.ask_gran_about(edit self, day: Size) -> Hindsight {
+  require day < @diary.size
+  spec before = (old self).notebook_after(day)
+  claim compares(result, gran.suggest(@level.village, before), @diary[day].plan, before.hidings)
+
+  spec is_help = old @picking is none and result is :different(_)
+  claim identical(self, Game { ..old self, was_helped: old @was_helped or is_help })
+
+  // A finished game's result is safe.
+  claim if old @picking is not none { identical(self, old self) }
+
+  answer = compare_with_gran(@diary[day].plan, @notebook_after(day))
+  if @picking is none and answer is :different(_) { @take_help() }
+  answer
 }
 
 // Notes that the player has had Gran's advice. package.stet keeps the page from calling this.

@@ -75,6 +75,11 @@ pub fn ways(
   counts
 }
 
+// The most hidings that an afternoon could leave, whichever of them is the true one.
+pub fn most_left(level: Level, start: PlaceId, closed: [LaneId], possible: [List<Minutes>]) -> Int {
+  ways(level, start, closed, possible).values().max() else panic("no hiding is possible")
+}
+
 // The game finds these by walking backward from home, so this goes forward from every place.
 pub fn picking_walks(level: Level) -> List<Ramble> {
   var unfinished = List.filled_by(level.places.size, start => Ramble { places: [start], route: [] })
