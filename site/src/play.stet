@@ -4,6 +4,7 @@ import ./outing
 import ./pencil
 import ./rules/forecast { forecasts }
 import ./rules/game { Afternoon, Findings, Game }
+import ./rules/hindsight { Hindsight }
 import ./rules/notebook { Notebook }
 import ./rules/picking { Walk }
 import ./rules/plan { Plan }
@@ -23,6 +24,9 @@ var stride = 0.0
 
 // A word on the last thing that the player tried, such as why it didn't happen.
 pub var notice = ""
+
+// What Gran would have tried on the diary page that's shown. It's none until she's asked there.
+pub var gran_answer: Hindsight? = none
 
 pub live level = @game.level
 pub live ways_from = forecasts(@plan, @game.notebook.hidings)
@@ -68,6 +72,7 @@ pub fn begin(take next: Game) {
   @plan = first_plan(next)
   enter(first_stage(next))
   @game = next
+  @gran_answer = none
   outing.clear()
   pencil.begin()
 }
@@ -81,6 +86,7 @@ pub fn catch_up(take further: Game) {
   }
 
   if not can_carry_on { enter(first_stage(further)) }
+  if further.diary != @game.diary { @gran_answer = none }
   @game = further
 }
 
@@ -97,6 +103,7 @@ fn first_plan(opened: Game) -> Plan {
 }
 
 fn enter(next: Stage) {
+  if next != @stage { @gran_answer = none }
   @stage = next
   @notice = ""
 }
@@ -151,6 +158,14 @@ pub fn ask_gran() {
 
   @notice = "“Try it like this, dear,” says Gran."
   library.keep(@game)
+}
+
+pub fn ask_gran_about_page() {
+  :looking_back(day) = @stage else return
+  if @gran_answer is not none { return }
+  was_helped = @game.was_helped
+  @gran_answer = @game.ask_gran_about(day)
+  if @game.was_helped != was_helped { library.keep(@game) }
 }
 
 pub fn send_her_home() {

@@ -1,10 +1,11 @@
 // The sentences that the page builds from the game.
 import ./rules/detour { detour, narrowed_lanes, quickest_route }
 import ./rules/game { Afternoon, Game, Picking }
+import ./rules/hindsight { Comparison }
 import ./rules/hunch { Hunch }
 import ./rules/levels { Level }
 import ./rules/picking { Misstep, Prospect, Walk }
-import ./rules/plan { Refusal, most_gates }
+import ./rules/plan { Plan, Refusal, most_gates }
 import ./rules/progress { Progress }
 import ./rules/standing { Standing }
 import ./rules/village { LaneId, PlaceId }
@@ -62,6 +63,17 @@ pub fn progress(afternoon: Afternoon) -> Text {
   narrowed = narrowed_lanes(afternoon).size
   if narrowed == 0 { return "{crossed_out}, though no lane's limits have moved." }
   "{crossed_out}, and narrows {narrowed.with_noun("lane", "lanes")}, ringed in gold."
+}
+
+pub fn grans_setup(level: Level, plan: Plan) -> Text {
+  names = plan.closed.map(lane => level.lane_name(lane)).sorted()
+  gates = if names.is_empty() { "no gates" } else { listed(names) }
+  "Gran would have started Tansy at the {level.place_name(plan.start)}, and closed {gates}."
+}
+
+pub fn most_left(compared: Comparison) -> Text {
+  hers = "{compared.hers.with_commas()} of {hidings(compared.hidings)}"
+  "Her setup could have left at most {hers}, and yours {compared.mine.with_commas()}."
 }
 
 pub fn misstep(level: Level, walk: Walk, reason: Misstep) -> Text {

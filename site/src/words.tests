@@ -7,6 +7,16 @@ test "berries that don't fit the basket are eaten" {
   expect haul(levels[2], picking) == "You picked 14 handfuls, and ate the 3 that wouldn't fit."
 }
 
+test "Gran's gates are listed by name, and she may close none" {
+  gate_sets: List<List<LaneId>> = [[11, 0, 9], [7], []]
+  setups = gate_sets.map(gates => grans_setup(levels[0], Plan(levels[0].village, 3, gates)))
+  expect setups == [
+    "Gran would have started Tansy at the Mill, and closed Barn–Oak, Mill–Pond and Pond–School.",
+    "Gran would have started Tansy at the Mill, and closed Home–Oak.",
+    "Gran would have started Tansy at the Mill, and closed no gates.",
+  ]
+}
+
 test "a walk is called sure only if it fills the basket in every hiding" {
   expect prospect(levels[0], Prospect { least: 5, most: 5, fills: 20 }, 20)
     == "It's sure to fill the basket."

@@ -73,7 +73,7 @@ test "planning stops when another tab spends the last afternoon" {
   plans = List.filled(7, `{"start":6,"closed":[]}`).join(",")
   shelf = `{"games":[{"village":"Little Dawdle","puzzle":1,"plans":[` + plans + "]}]}"
   tab.store(:local, "the-long-way-home", shelf)
-  expect tab.texts(css(".today button")) == ["Go picking"]
+  expect tab.texts(css(".today button")) == ["Go picking", "What would Gran have tried?"]
 }
 
 test "the forecast's ways can be read with the keys alone" {

@@ -47,4 +47,25 @@ pub view LookingBack(day: Size) {
     }
     <GoPicking/>
   </div>
+  <GranWouldHave/>
+}
+
+// This comes after the usual buttons, since a press that's meant for them could cost a rosette.
+view GranWouldHave() {
+  <div class="hindsight">
+    <button class="link" on.click={play.ask_gran_about_page()}>
+      "What would Gran have tried?"
+    </button>
+    match play.gran_answer {
+      some(:different(compared)) => {
+        <p>{words.grans_setup(play.level, compared.plan)}</p>
+        <p>{words.most_left(compared)}</p>
+      }
+      some(:the_same) => <p>"Gran would have done the same."</p>
+      some(:no_idea) => <p>"Gran would have thought of nothing that could tell you more."</p>
+      none => if play.game.picking is none and not play.game.was_helped {
+        <small class="muted">"Before the picking, her advice costs the third rosette."</small>
+      }
+    }
+  </div>
 }

@@ -129,7 +129,7 @@ test "when the afternoons run out, all that's left is to go picking" {
   send_from(tab, "Barn", ["Home–Oak"])
   tab.click("Mill")
   expect tab.texts(css(".notice")) == ["There are no afternoons left."]
-  expect tab.texts(css(".today button")) == ["Go picking"]
+  expect tab.texts(css(".today button")) == ["Go picking", "What would Gran have tried?"]
   tab.click("Go picking")
   expect tab.texts(css(".today button")) == ["Set out", "Step back"]
 }

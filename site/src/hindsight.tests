@@ -1,0 +1,146 @@
+// What Gran would have tried, as the diary shows it.
+import test_tabs { BrowserTab, css, open_blank_tab, open_tab }
+import ./playing {
+  barn_puzzle, click_each, draws, pencil_in, send_from, solve_barn_puzzle, standing,
+}
+
+with test_tabs
+
+const question = "What would Gran have tried?"
+const games_key = "the-long-way-home"
+const the_same: List<Text> = ["Gran would have done the same."]
+
+const first_answer: List<Text> = [
+  "Gran would have started Tansy at the School, and closed Barn–Oak and Pond–School.",
+  "Her setup could have left at most 26 of 72 hidings, and yours 47.",
+]
+
+const second_answer: List<Text> = [
+  "Gran would have started Tansy at the School, and closed Home–Oak and Pond–School.",
+  "Her setup could have left at most 10 of 20 hidings, and yours 14.",
+]
+
+fn answer(tab: BrowserTab) -> List<Text> { tab.texts(css(".hindsight p")) }
+
+// The diary has its latest page first.
+fn turn_to(tab: BrowserTab, page: Int) { tab.click(css(".diary li:nth-last-child({page}) .entry")) }
+
+fn ask_on(tab: BrowserTab, page: Int) -> List<Text> {
+  turn_to(tab, page)
+  tab.click(question)
+  answer(tab)
+}
+
+fn pick_by_the_barn(tab: BrowserTab) {
+  click_each(tab, ["Go picking", "School", "Barn", "Oak", "Home", "Set out"])
+}
+
+test "each page has her setup for that afternoon, and both figures" {
+  tab = open_tab(barn_puzzle)
+  solve_barn_puzzle(tab)
+  pick_by_the_barn(tab)
+  expect ask_on(tab, 1) == first_answer
+  expect ask_on(tab, 2) == second_answer
+  expect ask_on(tab, 3) == [
+    "Gran would have started Tansy at the School, and closed Home–Oak and Pond–School.",
+    "Her setup could have left at most 2 of 6 hidings, and yours 3.",
+  ]
+}
+
+test "asking leaves the map and a finished game's result alone" {
+  tab = open_tab(barn_puzzle)
+  solve_barn_puzzle(tab)
+  pick_by_the_barn(tab)
+  saved = tab.stored(:local, games_key)
+  expect ask_on(tab, 2) == second_answer
+  expect draws(tab, "trail", ["Barn–Oak", "Oak–Pond", "Home–Pond"])
+  expect tab.attribute("Barn", "aria-pressed") == "true"
+  expect tab.count(css(".lane.closed")) == 1 and tab.attribute("Home–Oak", "aria-pressed") == "true"
+
+  turn_to(tab, 1)
+  expect answer(tab).is_empty()
+  tab.click("Back to the basket")
+  expect tab.count(css(".won")) == 3 and tab.stored(:local, games_key) == saved
+  tab.reload()
+  expect tab.count(css(".won")) == 3 and ask_on(tab, 2) == second_answer
+}
+
+test "she'd have done the same, in whatever order I closed her gates" {
+  tab = open_tab(barn_puzzle)
+  send_from(tab, "School", ["Pond–School", "Barn–Oak"])
+  pick_by_the_barn(tab)
+  tab.click("Chance it")
+  expect ask_on(tab, 1) == the_same
+}
+
+test "asking during a game leaves the diary, the limits, the hunch and the plan alone" {
+  tab = open_tab(barn_puzzle)
+  click_each(tab, ["Ask Gran", "Send her home", "Skip to the end"])
+  send_from(tab, "Barn", ["Home–Oak"])
+  pencil_in(tab, ["3 on Barn–Oak"])
+  click_each(tab, ["Mill", "Open all", "Home–Mill", "Lanes"])
+  (limits, hunch) = (tab.texts(css(".limits td, .hidings")), standing(tab))
+  tab.click("Diary")
+  diary = tab.texts(css(".entry"))
+
+  expect ask_on(tab, 1) == the_same
+  expect ask_on(tab, 2) == [
+    "Gran would have started Tansy at the Church, and closed Church–Pond and Home–Mill.",
+    "Her setup could have left at most 10 of 26 hidings, and yours 24.",
+  ]
+
+  tab.click("Next afternoon")
+  expect tab.texts(css(".setup span")) == ["From the Mill, with 1 of 3 gates closed"]
+  expect tab.attribute("Home–Mill", "aria-pressed") == "true" and tab.texts(css(".entry")) == diary
+  expect draws(tab, "hatching", ["Barn–Oak"]) and standing(tab) == hunch
+  tab.click("Lanes")
+  expect tab.texts(css(".limits td, .hidings")) == limits
+}
+
+test "her answer goes by the notebook, and not by where the berries are" {
+  tab = open_tab("/?village=1&code=aa44f40b")
+  send_from(tab, "School", [])
+  send_from(tab, "Barn", [])
+  click_each(tab, ["Go picking", "Mill", "Home", "Set out", "Chance it"])
+  expect ask_on(tab, 1) == first_answer
+  expect ask_on(tab, 2) == [
+    "Gran would have started Tansy at the School, and closed Barn–Oak, Mill–Pond and Pond–School.",
+    "Her setup could have left at most 20 of 47 hidings, and yours 42.",
+  ]
+}
+
+test "she can be asked by a finger in the largest village, and her answer fits a phone" {
+  set_time_limit(120s)
+  tab = open_blank_tab()
+  tab.add_touch_screen()
+  tab.resize(360, 740)
+  tab.visit("/?village=3&code=e2dbb154")
+  send_from(tab, "School", [])
+  expect not tab.overflows_horizontally(css("html"))
+  click_each(tab, ["Go picking", "Orchard", "Home", "Set out", "Chance it"])
+  turn_to(tab, 1)
+  tab.tap(question)
+  expect answer(tab) == [
+    "Gran would have started Tansy at the School, and closed Barn–Forge, Forge–Pond and Pond–Well.",
+    "Her setup could have left at most 19,368 of 57,600 hidings, and yours 21,485.",
+  ]
+  expect not tab.overflows_horizontally(css("html"))
+}
+
+test "she can be asked by the keys, which keep their place" {
+  tab = open_tab(barn_puzzle)
+  send_from(tab, "School", [])
+  tab.press_in(question, each("enter", "space"))
+  expect answer(tab) == first_answer and tab.is_focused(question)
+}
+
+// The page won't spend an afternoon once one hiding is left, but a save can have one.
+test "it says so if she'd have thought of nothing" {
+  tab = open_blank_tab()
+  plans = `{"start":6,"closed":[]},{"start":0,"closed":[7]},{"start":6,"closed":[0,11]}`
+    + `,{"start":3,"closed":[]}`
+  shelf = `{"games":[{"village":"Little Dawdle","puzzle":1,"plans":[` + plans + "]}]}"
+  tab.store(:local, games_key, shelf)
+  tab.visit("/")
+  expect ask_on(tab, 4) == ["Gran would have thought of nothing that could tell you more."]
+}
