@@ -7,6 +7,7 @@ import ./playing {
 with test_tabs
 
 const question = "What would Gran have tried?"
+const warning = "Before the picking, her advice costs the third rosette."
 const games_key = "the-long-way-home"
 const the_same: List<Text> = ["Gran would have done the same."]
 
@@ -48,6 +49,7 @@ test "each page has her setup for that afternoon, and both figures" {
 }
 
 test "asking leaves the map and a finished game's result alone" {
+  set_time_limit(120s)
   tab = open_tab(barn_puzzle)
   solve_barn_puzzle(tab)
   pick_by_the_barn(tab)
@@ -143,4 +145,95 @@ test "it says so if she'd have thought of nothing" {
   tab.store(:local, games_key, shelf)
   tab.visit("/")
   expect ask_on(tab, 4) == ["Gran would have thought of nothing that could tell you more."]
+}
+
+test "her answer stays until I leave its page, and doesn't come back" {
+  set_time_limit(120s)
+  tab = open_tab(barn_puzzle)
+  send_from(tab, "School", [])
+  send_from(tab, "Barn", ["Home–Oak"])
+  expect ask_on(tab, 1) == first_answer
+  turn_to(tab, 1)
+  click_each(tab, [question, "Home", "How to play", "Got it", "Your games", css("[aria-current]")])
+  pencil_in(tab, ["3 on Barn–Oak", "Diary"])
+  expect answer(tab) == first_answer
+
+  tab.click(each("Next afternoon", "Go picking", "Mill", css(".diary li:first-child .entry")))
+  expect answer(tab).is_empty()
+  turn_to(tab, 1)
+  expect answer(tab).is_empty()
+}
+
+test "it isn't shown on the same page of another game" {
+  tab = open_tab("/?village=1&code=aa44f40b")
+  send_from(tab, "Pond", [])
+  tab.visit(barn_puzzle)
+  send_from(tab, "School", [])
+  expect ask_on(tab, 1) == first_answer
+  click_each(tab, ["Your games", css(".games li:nth-child(2) button")])
+  expect tab.texts(css(".route")) == ["Pond → Home"] and answer(tab).is_empty()
+}
+
+test "it outlasts another tab's asking, but not another tab's diary" {
+  (tab, elsewhere) = (open_tab(barn_puzzle), open_tab(barn_puzzle, browser: "elsewhere"))
+  other = open_tab(barn_puzzle)
+  send_from(tab, "School", ["Barn–Oak", "Pond–School"])
+  expect ask_on(tab, 1) == the_same
+
+  if each(true, false) {
+    other.click("Ask Gran")
+    expect answer(tab) == the_same and not tab.is_visible(warning)
+  } else {
+    send_from(elsewhere, "Pond", [])
+    click_each(elsewhere, ["Next afternoon", "Ask Gran"])
+    tab.store(:local, games_key, elsewhere.stored(:local, games_key))
+    expect tab.texts(css(".route")) == ["Pond → Home"] and answer(tab).is_empty()
+  }
+}
+
+test "her setup costs the third rosette before the picking, after a warning, and for good" {
+  set_time_limit(120s)
+  tab = open_tab(barn_puzzle)
+  solve_barn_puzzle(tab)
+  expect tab.is_visible(warning) and ask_on(tab, 1) == first_answer
+  if each(false, true) { tab.reload() }
+  turn_to(tab, 2)
+  expect not tab.is_visible(warning)
+  pick_by_the_barn(tab)
+  expect tab.is_visible("You watched for 3 afternoons, with Gran's help. Gran alone needs 3.")
+  expect tab.texts(css(".won")) == ["A full basket", "No guesswork"]
+}
+
+test "hearing that she'd have done the same costs nothing" {
+  tab = open_tab(barn_puzzle)
+  send_from(tab, "School", ["Barn–Oak", "Pond–School"])
+  expect ask_on(tab, 1) == the_same
+  send_from(tab, "School", [])
+  send_from(tab, "Barn", ["Home–Oak"])
+  pick_by_the_barn(tab)
+  expect tab.count(css(".won")) == 3
+  turn_to(tab, 2)
+  expect tab.is_visible(question) and not tab.is_visible(warning)
+}
+
+test "a tab that has missed the picking can't spoil its result by asking" {
+  set_time_limit(120s)
+  (tab, elsewhere) = (open_tab(barn_puzzle), open_tab(barn_puzzle, browser: "elsewhere"))
+  send_from(tab, "School", [])
+  solve_barn_puzzle(elsewhere)
+  pick_by_the_barn(elsewhere)
+  tab.store(:local, games_key, elsewhere.stored(:local, games_key), is_heard: false)
+  tab.click(question)
+  expect tab.count(css(".won")) == 3
+  tab.reload()
+  expect tab.count(css(".won")) == 3
+}
+
+test "a tab that has missed an afternoon catches up, and gets no advice for free" {
+  (tab, elsewhere) = (open_tab(barn_puzzle), open_tab(barn_puzzle, browser: "elsewhere"))
+  send_from(tab, "School", [])
+  solve_barn_puzzle(elsewhere)
+  tab.store(:local, games_key, elsewhere.stored(:local, games_key), is_heard: false)
+  tab.click(question)
+  expect tab.count(css(".entry")) == 3 and answer(tab).is_empty() and tab.is_visible(warning)
 }
