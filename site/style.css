@@ -59,6 +59,9 @@ aside { display: flex; flex-direction: column; gap: 12px; min-width: 0 }
 
   /* The map sets the height, and the notebook scrolls within it. */
   aside { contain: size; min-height: 560px }
+
+  /* Gran's answer mustn't squeeze out the diary in a short window. */
+  aside:has(.hindsight p) { min-height: 660px }
 }
 
 @media (width < 600px) {

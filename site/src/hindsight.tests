@@ -129,6 +129,15 @@ test "she can be asked by a finger in the largest village, and her answer fits a
   expect not tab.overflows_horizontally(css("html"))
 }
 
+test "her answer leaves room to turn the diary's pages in a short window" {
+  tab = open_tab(barn_puzzle)
+  tab.resize(1280, 600)
+  solve_barn_puzzle(tab)
+  pencil_in(tab, ["3 on Barn–Oak", "Diary"])
+  expect ask_on(tab, 1) == first_answer
+  expect tab.bounding_box(css(".pages")).height >= 100.0
+}
+
 test "she can be asked by the keys, which keep their place" {
   tab = open_tab(barn_puzzle)
   send_from(tab, "School", [])
