@@ -105,6 +105,12 @@ test "How to play explains hunches, and its key has their marks" {
   }
 }
 
+test "How to play mentions what Gran would have tried" {
+  tab = open_tab("/")
+  tab.click("How to play")
+  expect tab.has_text(css("dialog"), "press “What would Gran have tried?”")
+}
+
 test "the goal gives each village's patches and basket" {
   tab = open_tab("/?village=3")
   expect tab.has_text(css(".goal"), "4 blackberry patches, of 5, 4, 3 and 2 handfuls,")

@@ -42,6 +42,10 @@ pub view Help(on.close) {
     <p>
       "A full basket wins a rosette. There's a second if the notebook was sure of it, and a third if you also took no more afternoons than Gran would, without asking her. Every puzzle can be won without guessing."
     </p>
+    <p>
+      <b>"Learn from Gran."</b>
+      " On any page of the diary, press “What would Gran have tried?” to see her setup for that afternoon, and the most hidings that hers and yours could have left. Fewer is better. It's free after the picking, but until then, seeing her setup counts as asking her."
+    </p>
     <Key/>
     <footer><button class="primary" on.click={on.close()}>"Got it"</button></footer>
   </dialog.Dialog>
