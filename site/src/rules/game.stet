@@ -49,6 +49,7 @@ pub type Game {
   claim @notebook.hidings.has(@secret)
   claim are_within(@secret, @findings.limits) and @findings.limits == @notebook.limits()
   claim every afternoon in @diary { is_true_record(afternoon, @secret) }
+  claim every afternoon in @diary { afternoon.plan.village == @level.village }
 
   // The berries are where the puzzle's number says, but all that's written follows from her walks.
   claim all_hidings(@level).get(@puzzle.number) == @secret
@@ -178,7 +179,8 @@ pub fn Game.ask_gran(edit self) -> Plan? {
 pub fn Game.ask_gran_about(edit self, day: Size) -> Hindsight {
   require day < @diary.size
   spec before = (old self).notebook_after(day)
-  claim compares(result, gran.suggest(@level.village, before), @diary[day].plan, before.hidings)
+  spec mine = old @diary[day].plan
+  claim compares(result, gran.suggest(old @level.village, before), mine, before.hidings)
 
   spec is_help = old @picking is none and result is :different(_)
   claim identical(self, Game { ..old self, was_helped: old @was_helped or is_help })

@@ -1,5 +1,5 @@
 // What Gran would have set up in place of one of the player's afternoons.
-import ./forecast { count_along, forecasts }
+import ./forecast { Way, count_along, forecasts, unlisted_is_new }
 import ./gran
 import ./hidings { Hiding }
 import ./notebook { Notebook }
@@ -54,5 +54,20 @@ fn most_left(plan: Plan, hidings: [Hiding]) -> Int {
   require not hidings.is_empty()
   claim is_most_left(result, plan, hidings)
 
-  forecasts(plan, hidings)[plan.start][0].hidings
+  ways = copy forecasts(plan, hidings)[plan.start]
+  proof first_is_most(ways)
+  prove every route: Route {
+    count_along(plan, plan.start, hidings, route) <= ways[0].hidings
+  } by {
+    unlisted_is_new(ways, plan, plan.start, hidings, route)
+  }
+
+  ways[0].hidings
+}
+
+proof fn first_is_most(ways: [Way]) {
+  require every at in 1..ways.size { ways[at - 1].hidings >= ways[at].hidings }
+  claim every way in ways { way.hidings <= ways[0].hidings }
+
+  if ways.size > 1 { first_is_most(ways[1..]) }
 }

@@ -64,6 +64,19 @@ pub proof fn keeps_it_from_a_hunch(one: Game, other: Game, hunch: Hunch, days: S
   }
 }
 
+// Gran looks back at just the notebook that Ask Gran would have read on that afternoon, whatever
+// has been learned since, and wherever the berries are. `earlier` is a game that has got only that
+// far.
+pub proof fn looks_back_truly(earlier: Game, later: Game, day: Size) {
+  require identical(earlier.level, later.level) and day < later.diary.size
+  require went_the_same_ways(earlier.diary, later.diary[..day])
+  claim later.notebook_after(day) == earlier.notebook
+  claim gran.suggest(later.level.village, later.notebook_after(day))
+    == gran.suggest(earlier.level.village, earlier.notebook)
+
+  leaves_the_same(all_hidings(later.level), earlier.diary, later.diary[..day])
+}
+
 proof fn leaves_the_same(hidings: [Hiding], diary: [Afternoon], other: [Afternoon]) {
   require went_the_same_ways(diary, other)
   claim still_possible(hidings, diary) == still_possible(hidings, other)
