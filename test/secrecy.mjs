@@ -17,7 +17,7 @@ function pressesBeforePicking(hunch, walk) {
     "Your games", "Close", "New puzzle", "Your games", "the kept game",
     "How to play", "Got it", "Lanes", "Diary", "Barn", "Home", "Patches", hunch,
     "Ask Gran", "Send her home", "Your games", "Close", "Skip to the end", "Lanes",
-    "Next afternoon", "Patches", "Ask Gran", "Send her home", "Skip to the end",
+    "Next afternoon", "Patches", "Ask Gran", "Send her home", "Skip to the end", "What would Gran have tried?",
     "Your games", "Close", "New puzzle", "Start afresh", "Your games", "the kept game",
     "Next afternoon", "Ask Gran", "Diary", "the forecast's ways", "Close",
     "Patches", "Go picking", ...walk, "Set out",

@@ -74,3 +74,13 @@ test "until the picking, two puzzles that send her the same ways look the same" 
   expect map_as_drawn(tabs[0], level) != map_as_drawn(tabs[1], level)
   expect tabs[0].is_visible("Your hunch was right.") and tabs[1].is_visible("Your hunch was wrong.")
 }
+
+test "so does what Gran would have tried, and the warning before it" {
+  tabs = [0, 22].map(puzzle => open_tab("/?village=1&puzzle={puzzle}", browser: "{puzzle}"))
+  for label in ["Pond", "Send her home", "Skip to the end", "What would Gran have tried?"] {
+    for tab in tabs { tab.click(label) }
+    expect all_that_shows(tabs[0], levels[0]) == all_that_shows(tabs[1], levels[0])
+  }
+
+  expect tabs[0].has_text(css(".hindsight"), "at most 26 of 72 hidings, and yours 70.")
+}
