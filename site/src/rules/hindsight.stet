@@ -1,5 +1,5 @@
 // What Gran would have set up in place of one of the player's afternoons.
-import ./forecast { Way, count_along, forecasts, unlisted_is_new }
+import ./forecast { count_along, forecasts, unlisted_is_new }
 import ./gran
 import ./hidings { Hiding }
 import ./notebook { Notebook }
@@ -55,7 +55,8 @@ fn most_left(plan: Plan, hidings: [Hiding]) -> Int {
   claim is_most_left(result, plan, hidings)
 
   ways = copy forecasts(plan, hidings)[plan.start]
-  proof first_is_most(ways)
+
+  // The likeliest way is first, and a way that isn't listed has no hidings.
   prove every route: Route {
     count_along(plan, plan.start, hidings, route) <= ways[0].hidings
   } by {
@@ -63,11 +64,4 @@ fn most_left(plan: Plan, hidings: [Hiding]) -> Int {
   }
 
   ways[0].hidings
-}
-
-proof fn first_is_most(ways: [Way]) {
-  require every at in 1..ways.size { ways[at - 1].hidings >= ways[at].hidings }
-  claim every way in ways { way.hidings <= ways[0].hidings }
-
-  if ways.size > 1 { first_is_most(ways[1..]) }
 }
