@@ -10,7 +10,8 @@ shorter.
 3. Before the afternoons run out, plan one walk that ends at home in time and fills the basket.
 
 If you have a hunch, pencil it in on the notebook's Patches tab. The notebook says how it stands, and
-the map and the forecast say which afternoons would settle it.
+the map and the forecast say which afternoons would settle it. To learn to set a better
+afternoon, turn back through the diary and ask what Gran would have tried.
 
 There are three villages. Games are kept in the browser, and the address, such as
 `?village=2&code=f75b068a`, opens the same puzzle for anyone. "Your games" leads back to a village's
@@ -67,6 +68,12 @@ say nothing of what the page draws, or of a call that panics or never ends.
   of afternoons and from whether Gran helped.
 - **Asking Gran counts as her help just when she gives advice,** and changes nothing else in the
   game. package.stet leaves the page no other way to mark a game as helped, apart from opening a save.
+- **What Gran would have tried is what Ask Gran would have given on that afternoon,** whatever has
+  been learned since, and wherever the berries are. It's called the same just when it has the
+  player's start and gates. Otherwise each figure is exactly the most hidings that any way home could
+  have left. Asking changes nothing at all in a finished game. In any other, it counts as her help
+  just when she names a setup, and changes nothing else. That the page asks about the afternoon that
+  it shows is only tested.
 - **The list of walks home has every walk that's allowed,** and no other, with the shortest first.
   The page's line that searches it to say "You know enough to fill the basket!" is only tested.
 - **The berries never move during a game.** It has no more afternoons than its village allows, and
@@ -95,7 +102,8 @@ These are only tested:
 
 - All three villages are compared with a slow model: every hiding and every picking walk, and for
   sample games her routes, the forecast, the crossing out, the handfuls, Gran's number, the patches'
-  lists and how a hunch stands. Will, might and can't are compared in the two smaller villages.
+  lists, how a hunch stands and the figures for what Gran would have tried. Will, might and can't are
+  compared in the two smaller villages.
 - Old links and saves keep their meaning. Each village's places and lanes are pinned, and so are the
   berries behind every number. Which puzzles are fair is pinned for all of the smallest village, and
   for a sample of the others.
@@ -108,6 +116,8 @@ These are only tested:
 - A hunch changes nothing else. A game is never told of it, and one is played with and without.
 - A hunch is saved, shared between tabs, fixed by the picking and dropped if it's damaged, even in a
   tab that has missed the others' saves.
+- Gran's answer stays on its own page of its own game, and leaves the map, the hunch and the plan
+  alone. Her help is saved, and a tab that has missed the picking can't spoil its result by asking.
 - On a phone 360 wide, no place's mark or pencil tag touches a name or a milestone, in any village.
 - The address names the game that's open, which is checked after every event in every page test.
 - Your games leads back to a begun game, whatever took its place, by a pointer, the keys or a finger.
@@ -185,9 +195,10 @@ It's in site/src, apart from the one script in test/.
 - rules/ has the game, with no vars or views. Start with choice.stet, which says what a cheapest
   route is, and then plan.stet, notebook.stet and game.stet. picking_rules.stet says what a walk may
   do, secrecy.stet proves that she won't tell, and model.tests is the slow model. Hunches are in
-  hunch.stet, standing.stet and trial.stet. The villages are in levels.stet. A puzzle's number is its
-  hiding's place in a list, and codes.stet scrambles that. So changing a village, the scrambling or
-  how Gran searches would change old links. puzzle.tests and codes.tests are there to notice that.
+  hunch.stet, standing.stet and trial.stet, and what Gran would have tried is in hindsight.stet. The
+  villages are in levels.stet. A puzzle's number is its hiding's place in a list, and codes.stet
+  scrambles that. So changing a village, the scrambling or how Gran searches would change old links.
+  puzzle.tests and codes.tests are there to notice that.
 - play.stet, outing.stet, pencil.stet and library.stet have the page's state, and words.stet has its
   sentences.
 - map/ draws the village in SVG, and panels/ has the views around it.

@@ -4,7 +4,8 @@ stet 56 sha384:658c0ceddce032c2ec93ad0d6c2df790ca35b82e3f3ce2910de0543e517042ed5
 limits site
   may connect to self
 
-  // Gran costs a rosette only when she gives advice, so the page has to go through Game.ask_gran.
+  // Gran costs a rosette only when she gives advice, so the page has to go through Game.ask_gran
+  // or Game.ask_gran_about.
   only site/src/rules/ may use site/src/rules/game.Game.take_help
 
 ui site/
