@@ -27,66 +27,75 @@ It's written in Stet, whose pages are experimental, and has been tried only in C
 ## The rules that it keeps
 
 These are proved, for any village and any afternoons. The proofs are about the code in rules/, and
-say nothing of what the page draws, or of a call that panics or never ends.
+say nothing of a call that panics or never ends. They don't cover the page itself. So it's only
+tested that the page asks the rules about the plan and the afternoon that it shows, draws their
+answers, and saves a game as it's opened and after each move.
 
-- **Every lane feels a positive whole number of minutes long.** That's a rule of the type, which is
-  checked as the page runs wherever it isn't proved.
+- **Every lane feels a positive whole number of minutes long.** Wherever that isn't proved, it's
+  checked as the page runs.
 - **She takes a cheapest open route.** No other open route feels shorter, however it wanders.
-- **She breaks ties in one fixed way.** Where two such routes part, she takes the lane with the lower
-  number. That this leads to the place that's first in the alphabet is only tested, for each village.
+- **She breaks ties in one fixed way.** Where two such routes part, she takes the lane that the
+  village lists first. That this leads to the place that's first in the alphabet is only tested.
 - **Gates never cut her off.** Every place always has an open way home. A set of gates is refused
   just when it would cut a place off or has more than three. A refusal changes nothing, and a place
   that it names would really be cut off. A closed gate can always be opened.
 - **A change to a plan changes nothing else.** Swinging a gate leaves the others and her start alone,
   moving her leaves the gates alone, and opening them all leaves her where she is.
-- **The notebook's limits always include each lane's true felt length,** on every page of the diary,
-  and after the picking, when they're exact. So do the same limits as handfuls. It crosses out just
-  the hidings that would have sent her another way, its limits are no wider than the rest require,
-  and a chance is 0% or 100% only when that's certain. That it begins with every possible hiding is
-  only tested, as is rounding the other chances.
+- **The notebook's limits always include each lane's true felt length,** in minutes and in handfuls,
+  on every page of the diary. After the picking, they're exact. The notebook crosses out just the
+  hidings (ways of hiding the berries) that would have sent her another way. Its limits are no wider
+  than the rest require, and a chance is 0% or 100% only when that's certain. That it begins with
+  every possible hiding is only tested, as is rounding the other chances.
 - **Tansy won't tell.** Two games in which she went the same ways have the same notebook, diary,
-  forecast, advice from Gran and outlook for a walk, wherever their berries are. Until a picking,
-  a hunch stands the same in both, on every page, and they have the same figures for Your games,
-  unless Gran helped in just one. The page can also read the puzzle's number and Gran's number of
-  afternoons, which do depend on the berries. That it gives nothing away before the picking is only
-  tested.
+  forecast, advice from Gran and outlook for a walk, wherever their berries are. Until the picking, a
+  hunch stands the same in both. So do their rows in Your games, unless Gran helped in just one. The
+  puzzle's number and how many afternoons Gran needs do depend on the berries, and it's only tested
+  that the page gives nothing away by them before the picking.
 - **The forecast lists each way that she might go,** from every place, once, with the number of
   hidings that send her along it.
-- **A hunch that's called certain is true, and one that's ruled out is false.** It's called certain
-  just when every hiding that's left fits, and the afternoon that's named is the first that left it
-  none. Otherwise its figures are exact. After the picking, it's one or the other.
+- **A hunch that's called certain is true, and one that's ruled out is false.** After the picking,
+  it's one or the other. Until then, and on every page of the diary, it's called certain just when
+  every hiding that's left fits, and its figures are exact. If it's ruled out there, the afternoon
+  that's named is the first after which no hiding fitted.
 - **An afternoon that will settle a hunch always does,** and one that can't never does. It's *will*
-  just when every way settles it, and *can't* just when none does. Each way's number of hidings that
-  fit is exact. That the page asks about the plan that it then sends her on is only tested.
+  just when every way that she might go settles it, and *can't* just when none does. Each way's
+  number of hidings that fit is exact.
 - **A patch's list has just the lanes where it could lie** if the other pencilled patches are right,
-  and the lane where it's pencilled, each with its true count, and most first. A press pencils, moves
-  or rubs out that patch alone. That a lane is listed once, and that ties go by name, are only tested.
+  and the lane where it's pencilled. Each has its true count, and the largest is first. A press
+  pencils, moves or rubs out that patch alone. That a lane is listed once, and that ties go by name,
+  are only tested.
 - **A picking walk's lanes join its places in order,** with no lane twice, and within the village's
-  time. A step is refused only if it would break one of those rules, and for the reason that's given.
+  time. A lane is refused only if it would break one of those rules, and for the reason that's given.
 - **The picking gathers just what its lanes hold.** It's called sure just when it fills the basket in
   every hiding that's left, and then it does fill it. The rosettes follow from that, from the number
   of afternoons and from whether Gran helped.
-- **Asking Gran counts as her help just when she gives advice,** and changes nothing else in the
-  game. package.stet leaves the page no other way to mark a game as helped, apart from opening a save.
+- **No picking walk is overlooked.** "You know enough to fill the basket!" and the walk that would
+  have filled it come from a list that has every allowed walk, and no other, with the shortest first.
+  Searching that list is only tested.
+- **Ask Gran counts as her help just when she gives advice.** It leaves the diary and the notebook as
+  they were. package.stet lets the page mark a game as helped only by asking her, in this way or the
+  next, or by opening a save.
 - **What Gran would have tried is what Ask Gran would have given on that afternoon,** whatever has
   been learned since, and wherever the berries are. It's called the same just when it has the
-  player's start and gates. Otherwise each figure is exactly the most hidings that any way home could
+  player's start and gates. Otherwise each figure is exactly the most hidings that the setup could
   have left. Asking changes nothing at all in a finished game. In any other, it counts as her help
-  just when she names a setup, and changes nothing else. That the page asks about the afternoon that
-  it shows is only tested.
-- **The list of walks home has every walk that's allowed,** and no other, with the shortest first.
-  The page's line that searches it to say "You know enough to fill the basket!" is only tested.
-- **The berries never move during a game.** It has no more afternoons than its village allows, and
-  one picking, after which she isn't watched again. That's for as long as the game is open or kept,
-  since a puzzle that has left the shelf can be begun again.
-- **A save never undoes a picking, or gives afternoons back to a game that's under way,** unless what
-  was kept can't be played back. A new game, a further afternoon and a picking are always taken, and
-  another game is dropped only from a village that still has ten. That a good save can be played
-  back, and that the page saves each move, are only tested.
-- **A game that's begun is never dropped while one that isn't could go,** nor one that's under way
-  while a finished one could, nor the one that's being saved. That it's the oldest of its kind that
-  goes, that a village keeps no more than ten, and that the page saves a game as it's opened, are only
-  tested.
+  just when she names a setup, and changes nothing else.
+- **The berries never move while a game is open.** It has no more afternoons than its village allows,
+  and one picking, after which she isn't watched again.
+
+The rules for saves are only partly proved. **It's only tested that a game comes back as it was
+left,** after a reload or in another tab, with the same berries, afternoons, help from Gran and
+picking. The next two rules are proved for the save that's made on opening a game and after each
+move. For the one that's made on leaving a game, they're mostly only tested.
+
+- **A save never undoes a picking, or gives afternoons back to a game that's under way,** unless the
+  save that it replaces is damaged. A new game is always accepted, and so is a further afternoon or a
+  picking in a game that isn't finished. The browser may still refuse to store it, and then the page
+  says so.
+- **A game is dropped only to make room in a village that has ten.** One that isn't begun goes first,
+  then a finished one, and then one that's under way. The game that's being saved never goes. That
+  the oldest of its kind goes, and that a village keeps no more than ten, are only tested. A dropped
+  game's puzzle can be begun again.
 
 These are checked each time, as the page runs:
 
