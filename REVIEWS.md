@@ -57,3 +57,79 @@ README.md gives each of these as a rule, but a player could be hurt by it. I saw
 3. **Should the page say when the player's setup beat Gran's?** How to play says "Fewer is better",
    but she goes by a sample, so her figure can be the larger, and the page doesn't explain that. It
    was on 2 of 192 pages, such as 489 for her against 388 for a setup with no gates.
+
+## 2027-01-09, a second look, of commit 99a5bcc
+
+Two more bugs, both in how the page is laid out and pressed. Neither loses a game or gives a wrong
+figure. The code hasn't changed since the review above, so its two bugs are still open.
+
+### What I tried
+
+I looked where that review didn't. All but the last was on the built page, in Chromium, where a
+tablet, a phone and a finger were emulated.
+
+- Tablets on their side, short windows, a phone 320 wide, the browser's larger text sizes, dark mode
+  and forced colours. Presses along the lanes, away from their signs.
+- A held Enter, and double presses on buttons that are replaced by others. None spent an extra
+  afternoon, asked Gran or answered "Chance it?".
+- Two tabs sending her at the same instant, and a frozen tab that wakes. They agreed afterwards.
+- Eight kinds of damaged save, Your games with no network, sorting the Lanes table, Challenge a
+  friend, and picking walks that use all the time or can't get home.
+- Long Tarrying on a processor slowed four times. A gate took 0.7 s, and a new puzzle 3.4 s.
+- By `stet eval`, 800 games that mixed Gran's setups with random ones. She always had advice while
+  the player still needed it.
+
+### Bugs
+
+**1. On a tablet on its side, the notebook's pages shrink to nothing.**
+
+- Input: with a finger at 1024 × 768, open `?village=3&code=e2dbb154`, and pencil the 5 on Barn–Hives.
+  Play these afternoons without asking Gran, and then press page 1 in the diary.
+  1. The School, with Barn–Forge, Forge–Pond and Pond–Well closed.
+  2. The School, with Forge–Pond, Mill–Well and Oak–Orchard.
+  3. The School, with Forge–Pond, Home–Orchard and Inn–Well.
+  4. The Church, with Home–Inn and Pond–Well.
+  5. The Barn, with Church–Forge, Home–Orchard and Inn–Pond.
+  6. The School, with Barn–Hives and Mill–Well.
+  7. The Church, with Dovecote–Mill, Hives–Oak and Inn–Well.
+  8. The Pond, with Home–Inn and Mill–Stones.
+- Right answer: the diary is still there, so that the player can turn to page 2. The ticket is about
+  turning back through it, and README.md says that the limits and the lists follow the page that's
+  shown.
+- What it did: Diary, Lanes and Patches were all blank, and 0 px high. There was nothing to scroll,
+  and 90 px of the screen below were unused. Next afternoon brought back 61 px.
+- It's cramped from the start. After the first of those afternoons, the pages had 39 px, which is
+  less than one diary entry. After the three afternoons of the ticket's case 1, Patches said "Press a
+  lane", and had room for its heading but no lane's name.
+- With a mouse at 1366 × 625, those three afternoons left Patches 0 px high if the browser's text size
+  was 20, and the diary too if it was 24. At the usual 16 they had 86 px and 120 px.
+
+**2. A second press on the same spot of a lane often doesn't open its gate.** It's minor.
+
+- Input: at 1280 × 800, open `?village=1&code=b0668449`. Click Barn–Oak at (216, 573), which is on its
+  hedge, 8 px from the middle of the lane. Wait a second, and click again without moving the mouse.
+- Right answer: the gate closes, and then opens. The map's key says "Press a lane to close its gate,
+  and again to open it."
+- What it did: the gate closed, and stayed closed, with no message. It does open from its sign or from
+  the very middle of the lane.
+- All three lanes that I tried did this, with a mouse at 1280 and 1920 wide, and with a finger at 820
+  and 390. At 390 × 844, a tap at (97, 391) did it, about 4 px from the middle.
+
+### For the owner to decide
+
+I saw each of these happen.
+
+1. **Should the page say when its saves can't be read?** With the saved text cut short, or one start
+   changed to -1, every village's games and rosettes were gone, without a word. The link of a game
+   that was under way began it again. The old text is kept under another key, but the page doesn't
+   offer it. I did the damage by hand, and found no way to cause it by playing.
+2. **Should a phone on its side show refusals and her walk?** At 844 × 390, in Little Dawdle, close
+   Barn–Oak and Oak–Pond, and press Home–Oak. The reason that it's refused is above the top of the
+   screen, so the press seems to do nothing. And with Send her home in view, Tansy sets off from the
+   School out of sight.
+3. **Should a walk that can't get home be called sure?** After the three afternoons of case 1, Oak →
+   Barn → School → Church → Mill says "21 of 22 minutes, and not home yet" and "It's sure to fill the
+   basket." No lane fits in the last minute. Set out is disabled, so nothing is lost.
+4. **Should an old diary page say "You know enough to fill the basket!"?** In bug 1's game, page 1
+   says so, beside 15,060 hidings, though it only became true on afternoon 8. That could mislead a
+   player who's looking back for the afternoon when they knew enough.
