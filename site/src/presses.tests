@@ -1,9 +1,16 @@
 // A press that's meant for something else never asks Gran.
-import test_tabs { becomes_true, css, wait }
+import test_tabs { BrowserTab, becomes_true, css, wait }
 import ./playing { barn_puzzle, click_each, send_from }
 import ./screens { middle, with_finger, with_mouse }
 
 with test_tabs
+
+const question = "What would Gran have tried?"
+
+fn was_helped(tab: BrowserTab) -> Bool {
+  shelf = tab.stored(:local, "the-long-way-home") else panic("nothing is kept")
+  shelf.contains(`"was_helped":true`)
+}
 
 test "pressing Skip to the end half a second late costs no rosette" {
   set_time_limit(120s)
@@ -34,7 +41,7 @@ test "really asking her, two seconds after Tansy gets home, counts as her help" 
   tab = screen.open(barn_puzzle)
   send_from(tab, "School", [])
   wait(2s)
-  screen.press_at(tab, middle(tab.bounding_box("What would Gran have tried?")))
+  screen.press_at(tab, middle(tab.bounding_box(question)))
   expect tab.texts(css(".hindsight p")) == [
     "Gran would have started Tansy at the School, and closed Barn–Oak and Pond–School.",
     "Her setup could have left at most 26 of 72 hidings, and yours 47.",
@@ -45,4 +52,35 @@ test "really asking her, two seconds after Tansy gets home, counts as her help" 
   click_each(tab, ["Go picking", "School", "Barn", "Oak", "Home", "Set out"])
   expect tab.is_visible("You watched for 3 afternoons, with Gran's help. Gran alone needs 3.")
   expect tab.count(css(".won")) == 2
+}
+
+type Homecoming = on_foot | skipped | without_motion
+
+// Where Skip was depends on the screen, so this presses the worst place that it could have been.
+test "no press asks Gran within a second of Tansy's getting home, however she gets there" {
+  set_time_limit(120s)
+  screen = each(with_mouse(1280, 800), with_finger(390, 844))
+  homecoming = each(Homecoming.all)
+  tab = screen.open(barn_puzzle)
+  tab.set_reduced_motion(homecoming == :without_motion)
+  tab.click("Send her home")
+  if homecoming == :skipped { tab.click("Skip to the end") }
+  expect becomes_true(3s, () => tab.is_visible(question))
+  for pause in [0ms, 500ms, 500ms] {
+    wait(pause)
+    screen.press_at(tab, middle(tab.bounding_box(question)))
+    expect not was_helped(tab) and tab.count(css(".hindsight p")) == 0
+  }
+
+  wait(1s)
+  screen.press_at(tab, middle(tab.bounding_box(question)))
+  expect was_helped(tab) and tab.count(css(".hindsight p")) == 2
+}
+
+test "nor does a double click on Keep watching, though Ask Gran takes its place" {
+  tab = with_mouse(1280, 800).open(barn_puzzle)
+  tab.click("Go picking")
+  before = tab.bounding_box("Keep watching")
+  tab.double_click("Keep watching")
+  expect tab.bounding_box("Ask Gran").overlaps(before) and not was_helped(tab)
 }
