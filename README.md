@@ -127,6 +127,7 @@ These are only tested:
   tab that has missed the others' saves.
 - Gran's answer stays on its own page of its own game, and leaves the map, the hunch and the plan
   alone. Her help is saved, and a tab that has missed the picking can't spoil its result by asking.
+- No press asks Gran within a second of Tansy's getting home, however she gets there.
 - On a phone 360 wide, no place's mark or pencil tag touches a name or a milestone, in any village.
 - The address names the game that's open, which is checked after every event in every page test.
 - Your games leads back to a begun game, whatever took its place, by a pointer, the keys or a finger.
@@ -194,6 +195,9 @@ These are only tested:
   The ticket doesn't say so, but that setup is often still a good one for the next afternoon, and
   the rosette is for doing without her advice. The page warns of it beside the button. It costs
   nothing if she'd have done the same or thought of nothing, and nothing after the picking.
+- For a second and a half after Tansy gets home, the button is dimmed and takes no press from a mouse
+  or a finger, since that may have been meant for Skip to the end. Turning to a page ends the wait,
+  and the keys never have to wait.
 - Asking changes nothing else. The answer isn't saved, and stays until the player leaves that page,
   or another tab's diary takes the place of this one's.
 

@@ -55,12 +55,14 @@ function press(label) {
   control.dispatchEvent(new MouseEvent("click", { bubbles: true }))
 }
 
-// Waits until the page is drawn, has no save left to play back, and has stopped changing.
+// Waits until the page is drawn, isn't waiting for a save to play back or for time to pass, and has
+// stopped changing.
 async function settledHtml() {
   for (let before, tries = 0; tries < 600; tries++) {
     await new Promise(resolve => setTimeout(resolve, 100))
     const html = document.documentElement.outerHTML
-    if (html === before && document.querySelector(".map") && !html.includes("Reading the diary")) return html
+    const isWaiting = html.includes("Reading the diary") || document.querySelector(".waiting")
+    if (html === before && document.querySelector(".map") && !isWaiting) return html
     before = html
   }
 

@@ -1,5 +1,5 @@
 // What Gran would have tried, as the diary shows it.
-import test_tabs { BrowserTab, css, open_blank_tab, open_tab }
+import test_tabs { BrowserTab, css, open_blank_tab, open_tab, wait }
 import ./playing {
   barn_puzzle, click_each, draws, pencil_in, send_from, solve_barn_puzzle, standing,
 }
@@ -232,6 +232,7 @@ test "a tab that has missed the picking can't spoil its result by asking" {
   solve_barn_puzzle(elsewhere)
   pick_by_the_barn(elsewhere)
   tab.store(:local, games_key, elsewhere.stored(:local, games_key), is_heard: false)
+  wait(2s)
   tab.click(question)
   expect tab.count(css(".won")) == 3
   tab.reload()
@@ -243,6 +244,7 @@ test "a tab that has missed an afternoon catches up, and gets no advice for free
   send_from(tab, "School", [])
   solve_barn_puzzle(elsewhere)
   tab.store(:local, games_key, elsewhere.stored(:local, games_key), is_heard: false)
+  wait(2s)
   tab.click(question)
   expect tab.count(css(".entry")) == 3 and answer(tab).is_empty() and tab.is_visible(warning)
 }

@@ -13,6 +13,9 @@ import ./words
 
 const milliseconds_a_lane = 850.0
 
+// A press on Skip may begin up to a second after she's home, and takes a moment itself.
+const late_press_time = 1500ms
+
 pub type Stage = planning | walking | looking_back(day: Size) | picking | finished
 
 pub var game = library.first_game()
@@ -21,6 +24,9 @@ pub var plan = first_plan(@game)
 
 // How many lanes she has walked since she set off.
 var stride = 0.0
+
+// While this is true, a press may still be meant for Skip to the end.
+pub var is_just_home = false
 
 // A word on the last thing that the player tried, such as why it didn't happen.
 pub var notice = ""
@@ -104,6 +110,7 @@ fn first_plan(opened: Game) -> Plan {
 
 fn enter(next: Stage) {
   if next != @stage { @gran_answer = none }
+  @is_just_home = @stage == :walking and next is :looking_back(_)
   @stage = next
   @notice = ""
 }
@@ -191,6 +198,14 @@ task walk_home {
   }
 
   arrive()
+}
+
+task wait_out_late_presses {
+  run while @is_just_home
+
+  _ = await Window.next_frame()  // A slow device takes a while to show that she's home.
+  await sleep(late_press_time)
+  @is_just_home = false
 }
 
 pub fn arrive() { look_back(@game.diary.size - 1) }

@@ -1,6 +1,6 @@
 // The proof in rules/secrecy.stet stops at the game. These tests play two puzzles side by side, and
 // compare what the page draws and says.
-import test_tabs { BrowserTab, css, open_tab }
+import test_tabs { BrowserTab, css, open_tab, wait }
 import ./playing { click_each, pips }
 import ./rules/levels { Level, levels }
 
@@ -80,6 +80,7 @@ test "so does what Gran would have tried, and the warning before it" {
   for label in ["Pond", "Send her home", "Skip to the end", "What would Gran have tried?"] {
     for tab in tabs { tab.click(label) }
     expect all_that_shows(tabs[0], levels[0]) == all_that_shows(tabs[1], levels[0])
+    if label == "Skip to the end" { wait(2s) }
   }
 
   expect tabs[0].has_text(css(".hindsight"), "at most 26 of 72 hidings, and yours 70.")

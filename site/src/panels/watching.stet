@@ -53,7 +53,7 @@ pub view LookingBack(day: Size) {
 // This comes after the usual buttons, since a press that's meant for them could cost a rosette.
 view GranWouldHave() {
   <div class="hindsight">
-    <button class="link" on.click={play.ask_gran_about_page()}>
+    <button class="link" class.waiting={play.is_just_home} on.click={play.ask_gran_about_page()}>
       "What would Gran have tried?"
     </button>
     match play.gran_answer {
