@@ -70,22 +70,22 @@ async function settledHtml() {
 }
 
 async function firstDifference(pages) {
-  const [one, other] = await Promise.all(pages.map(async run => (await run(settledHtml)).split(/(?=<)/)))
+  const [one, other] = await Promise.all(pages.map(async page => (await page.run(settledHtml)).split(/(?=<)/)))
   const at = [...one, ""].findIndex((tag, at) => tag !== (other[at] ?? ""))
   return at < 0 ? null : `${one[at]}\n${other[at]}`
 }
 
 await withChromium(process.env.SITE, async open => {
-  for (const { village, puzzles, hunch, walk } of pairs) {
+  await Promise.all(pairs.map(async ({ village, puzzles, hunch, walk }) => {
     const pages = await Promise.all(puzzles.map(puzzle => open(`/?village=${village}&puzzle=${puzzle}`, removeChance)))
     for (const label of [null, ...pressesBeforePicking(hunch, walk)]) {
-      if (label) await Promise.all(pages.map(run => run(press, label)))
+      if (label) await Promise.all(pages.map(page => page.run(press, label)))
       const difference = await firstDifference(pages)
       assert(!difference, `In village ${village}, after ${label ?? "loading"}, the pages differ:\n${difference}`)
     }
 
     // The picking gives it away, which shows that a difference would have been seen.
-    await Promise.all(pages.map(run => run(press, "Chance it")))
+    await Promise.all(pages.map(page => page.run(press, "Chance it")))
     assert(await firstDifference(pages), `In village ${village}, the pages are the same after the picking.`)
-  }
+  }))
 })

@@ -40,8 +40,8 @@ function connect(chromium) {
 }
 
 // Calls `work` with `open(address, prepare)`, which opens a page in a browser that has nothing saved,
-// and runs `prepare` there before the page's own script. It returns `run(f, ...args)`, which calls f
-// in that page.
+// and runs `prepare` there before the page's own script. That page's `run(f, ...args)` calls f in
+// it, and its `send(method, params)` sends it a command of the DevTools protocol.
 export async function withChromium(site, work) {
   const server = await serve(site)
   const profile = await mkdtemp(join(tmpdir(), "long-way-home-"))
@@ -59,13 +59,15 @@ export async function withChromium(site, work) {
     await send("Page.enable", {}, sessionId)
     await send("Page.addScriptToEvaluateOnNewDocument", { source: `(${prepare})()` }, sessionId)
     await send("Page.navigate", { url: `http://127.0.0.1:${server.address().port}${address}` }, sessionId)
-    return async (f, ...args) => {
+    async function run(f, ...args) {
       const expression = `(${f})(...${JSON.stringify(args)})`
       const { result, exceptionDetails } =
         await send("Runtime.evaluate", { expression, awaitPromise: true, returnByValue: true }, sessionId)
       if (exceptionDetails) throw Error(exceptionDetails.exception.description)
       return result.value
     }
+
+    return { run, send: (method, params) => send(method, params, sessionId) }
   }
 
   try {
