@@ -128,6 +128,8 @@ These are only tested:
 - Gran's answer stays on its own page of its own game, and leaves the map, the hunch and the plan
   alone. Her help is saved, and a tab that has missed the picking can't spoil its result by asking.
 - No press asks Gran within a second of Tansy's getting home, however she gets there.
+- The notebook's pages have their room at each stage. test/notebook.mjs tries 19 screens, from
+  320 to 1920 wide, each at three text sizes.
 - On a phone 360 wide, no place's mark or pencil tag touches a name or a milestone, in any village.
 - The address names the game that's open, which is checked after every event in every page test.
 - Your games leads back to a begun game, whatever took its place, by a pointer, the keys or a finger.
@@ -164,6 +166,11 @@ These are only tested:
 - If two tabs differ about a game, the one that has got further stands. A game that a tab leaves
   counts as played until then, but if another tab has dropped it, it doesn't come back in place of
   one that would outlast it. Saves aren't proof against someone who edits them.
+
+## Screens
+
+- Diary, Lanes and Patches each have at least 150 px, or room for all that they hold. Beside the map
+  they scroll, and the page grows downwards if they'd have less.
 
 ## Hunches
 

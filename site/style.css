@@ -45,7 +45,7 @@ aside { display: flex; flex-direction: column; gap: 12px; min-width: 0 }
 .good-news { padding: 5px 10px; border-radius: 8px; background: #ffeaa6; font-weight: 700 }
 .route { color: var(--trail); font-weight: 700 }
 .footnote { margin-top: 8px; font-size: .8125rem; color: var(--muted-foreground) }
-.limits { --row-background: var(--paper); border: 0; border-radius: 0; background: none }
+.limits { --row-background: var(--paper); --edge: 0px; border: 0; border-radius: 0; background: none }
 .limits :is(td, th) { height: auto; padding: 4px 6px; background: none }
 .actions { display: flex; flex-wrap: wrap; gap: 8px; margin-top: auto }
 .actions > button:not(.primary, .ghost) { background: var(--button) }
@@ -56,12 +56,7 @@ aside { display: flex; flex-direction: column; gap: 12px; min-width: 0 }
 @media (width >= 960px) {
   .page { width: min(100%, max(960px, (100dvh - 128px) * 900 / 690 + 456px)) }
   main { grid-template-columns: 1fr 400px }
-
-  /* The map sets the height, and the notebook scrolls within it. */
-  aside { contain: size; min-height: 560px }
-
-  /* Gran's answer mustn't squeeze out the diary in a short window. */
-  aside:has(.hindsight p) { min-height: 660px }
+  aside { min-height: 560px }
 }
 
 @media (width < 600px) {

@@ -135,7 +135,7 @@ test "her answer leaves room to turn the diary's pages in a short window" {
   solve_barn_puzzle(tab)
   pencil_in(tab, ["3 on Barn–Oak", "Diary"])
   expect ask_on(tab, 1) == first_answer
-  expect tab.bounding_box(css(".pages")).height >= 100.0
+  expect tab.bounding_box(css(".pages")).height >= 150.0
 }
 
 test "she can be asked by the keys, which keep their place" {
