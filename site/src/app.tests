@@ -1,5 +1,6 @@
-import test_tabs { BrowserTab, css, open_tab }
-import ./playing { click_each }
+import test_tabs { BrowserTab, css, open_tab, wait }
+import ./playing { barn_puzzle, click_each }
+import ./screens { with_finger, with_mouse }
 
 with test_tabs
 
@@ -22,6 +23,17 @@ test "a gate closes and opens again, by the pointer or the keys" {
   tab.press_in("Barn–Oak", "space")
   expect closed_gates(tab) == 1 and tab.attribute("Barn–Oak", "aria-pressed") == "false"
   tab.click("Open all")
+  expect closed_gates(tab) == 0
+}
+
+test "a second press on the same spot of a hedge opens its gate" {
+  (screen, spot) =
+    each((with_mouse(1280, 800), (216.0, 573.0)), (with_finger(390, 844), (97.0, 391.0)))
+  tab = screen.open(barn_puzzle)
+  screen.press_at(tab, spot)
+  expect closed_gates(tab) == 1 and tab.attribute("Barn–Oak", "aria-pressed") == "true"
+  wait(1s)
+  screen.press_at(tab, spot)
   expect closed_gates(tab) == 0
 }
 
