@@ -128,8 +128,9 @@ These are only tested:
 - Gran's answer stays on its own page of its own game, and leaves the map, the hunch and the plan
   alone. Her help is saved, and a tab that has missed the picking can't spoil its result by asking.
 - No press asks Gran within a second of Tansy's getting home, however she gets there.
-- The notebook's pages have their room at each stage. test/notebook.mjs tries 19 screens, from
-  320 to 1920 wide, each at three text sizes.
+- On 20 screens from 320 to 1920 wide, each at three text sizes, the notebook's pages have their room
+  at each stage (test/notebook.mjs), and the map stays still as a gate closes (test/gates.mjs). The
+  latter also tries a fine grid of spots on each village's map, before and after each gate closes.
 - On a phone 360 wide, no place's mark or pencil tag touches a name or a milestone, in any village.
 - The address names the game that's open, which is checked after every event in every page test.
 - Your games leads back to a begun game, whatever took its place, by a pointer, the keys or a finger.
@@ -171,6 +172,8 @@ These are only tested:
 
 - Diary, Lanes and Patches each have at least 150 px, or room for all that they hold. Beside the map
   they scroll, and the page grows downwards if they'd have less.
+- A spot on the map always belongs to the same lane or place, whatever is drawn there just now, and
+  the map stays still as it's pressed. So any spot that closes a gate opens it again.
 
 ## Hunches
 

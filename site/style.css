@@ -18,6 +18,7 @@
 }
 
 html, body { background: #f3ead3; color: var(--ink) }
+html { scrollbar-gutter: stable }  /* A scroll bar that comes or goes mustn't move the map. */
 p, h2 { margin: 0 }
 h1, h2, h3 { font-family: var(--font-heading); color: var(--berry); letter-spacing: 0 }
 

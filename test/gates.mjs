@@ -11,9 +11,8 @@ const twoAfternoons = ["Send her home", "Skip to the end", "Next afternoon", "As
 // in turn, starting from the diary's first page, and tries that lane's points again. Rings, pips and
 // the places' marks all change with that press, as well as the gate.
 async function spotsThatAreLost(firstPage) {
-  async function press(element) {
-    element.dispatchEvent(new MouseEvent("click", { bubbles: true }))
-    await drawn()
+  async function pressAndSettle(name) {
+    await press(name)
     document.getAnimations().forEach(animation => animation.finish())
   }
 
@@ -22,14 +21,14 @@ async function spotsThatAreLost(firstPage) {
     return document.elementFromPoint(map.x + x * map.width, map.y + y * map.height)?.closest(".lane")
   }
 
-  await press(target(firstPage))
+  await pressAndSettle(firstPage)
   const grid = Array.from({ length: 150 * 115 }, (_, at) => [at % 150 / 150, Math.floor(at / 150) / 115])
   const spotsOf = Map.groupBy(grid, laneAt)
   const found = []
   for (const lane of document.querySelectorAll(".lane")) {
-    await press(target(firstPage))
-    await press(lane)
     const name = lane.querySelector(".sign").ariaLabel
+    await pressAndSettle(firstPage)
+    await pressAndSettle(name)
     if (!lane.matches(".closed")) throw Error(`${name} didn't close`)
     const spots = spotsOf.get(lane)
     const lost = spots.filter(spot => laneAt(spot) !== lane)
@@ -39,19 +38,14 @@ async function spotsThatAreLost(firstPage) {
   return found
 }
 
-// The page may get shorter as a gate closes, which matters most if it's scrolled to its end.
-async function mapMovement(presses) {
-  for (const name of presses) target(name).dispatchEvent(new MouseEvent("click", { bubbles: true }))
-  await drawn()
+// The page gets shorter as this gate closes. That could scroll it, or take away its scroll bar.
+async function mapMovement(firstPage, isScrolled) {
   const mapBox = () => target(".map").getBoundingClientRect()
-  scrollBy(0, mapBox().bottom - 60)
+  await press(firstPage)
+  scrollTo(0, isScrolled ? scrollY + mapBox().bottom - 60 : 0)
   await drawn()
   const before = mapBox()
-  for (const type of ["pointerdown", "pointerup", "click"]) {
-    target("Home–Oak").dispatchEvent(new PointerEvent(type, { bubbles: true }))
-  }
-
-  await drawn()
+  await press("Home–Oak")
   const after = mapBox()
   return Math.max(...["left", "top", "right", "bottom"].map(side => Math.abs(after[side] - before[side])))
 }
@@ -76,8 +70,10 @@ await withChromium(process.env.SITE, async open => {
   await page.press(...twoAfternoons)
   for (const screen of screens) {
     await page.showOn(screen)
-    const moved = await page.run(mapMovement, [firstPage])
-    if (moved >= 1) found.push(`At ${nameOf(screen)}, the map moves by ${Math.round(moved)} px as a gate closes.`)
+    for (const isScrolled of [false, true]) {
+      const moved = await page.run(mapMovement, firstPage, isScrolled)
+      if (moved >= 1) found.push(`At ${nameOf(screen)}, the map moves by ${Math.round(moved)} px as a gate closes.`)
+    }
   }
 
   assert(found.length === 0, `${found.length} faults:\n${found.join("\n")}`)

@@ -1,3 +1,4 @@
+import browser
 import widgets/dialog
 import widgets/toasts
 import widgets/tooltips
@@ -12,7 +13,11 @@ import ./play
 import ./words
 
 view Page() {
-  <div class="page light">
+  // A press on the map may shorten the page. If that were scrolled to its end, the map would slide
+  // from under the finger. So the page keeps as much as had been scrolled to.
+  var scrolled = 0.0
+
+  <div class="page light" style.min-height="calc(100dvh + {@scrolled}px)">
     <Masthead/>
     <main>
       <div class="board">
@@ -20,7 +25,7 @@ view Page() {
           <Goal/>
           <p class="notice" role="status">{play.notice}</p>
         </div>
-        <div class="frame"><VillageMap/></div>
+        <div class="frame" on.pointerdown={@scrolled = window.scroll_y}><VillageMap/></div>
       </div>
       <aside>
         <section class="sheet today" tabindex="-1" aria-live="polite"><Today/></section>

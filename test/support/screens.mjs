@@ -4,7 +4,7 @@ export const barnPuzzle = "/?village=1&code=b0668449"
 
 const phones = [[320, 568], [390, 844], [480, 320], [568, 320], [667, 375], [844, 390], [932, 430]]
 const tablets = [[600, 960], [768, 1024], [820, 1180], [960, 600], [1024, 768]]
-const windows = [[700, 700], [800, 600], [940, 1040], [1280, 360], [1280, 800], [1366, 625], [1920, 1080]]
+const windows = [[700, 700], [800, 600], [940, 1040], [1280, 360], [1280, 800], [1366, 625], [1366, 660], [1920, 1080]]
 
 // The text sizes are Chromium's medium, large and very large.
 export const screens = [16, 20, 24].flatMap(textSize => [
@@ -31,6 +31,17 @@ function prepare() {
     if (!found) throw Error(`there's no "${name}"`)
     return found
   }
+
+  // This doesn't scroll to a control first.
+  window.press = async (...names) => {
+    for (const name of names) {
+      for (const type of ["pointerdown", "pointerup", "click"]) {
+        target(name).dispatchEvent(new PointerEvent(type, { bubbles: true }))
+      }
+
+      await drawn()
+    }
+  }
 }
 
 export async function openGame(open, address) {
@@ -50,12 +61,6 @@ export async function openGame(open, address) {
       await page.run(() => drawn())
     },
 
-    // This doesn't scroll to a control first.
-    press: (...names) => page.run(async names => {
-      for (const name of names) {
-        target(name).dispatchEvent(new MouseEvent("click", { bubbles: true }))
-        await drawn()
-      }
-    }, names),
+    press: (...names) => page.run(names => press(...names), names),
   }
 }

@@ -2,7 +2,12 @@
 text { text-anchor: middle; font-family: var(--font-sans); font-weight: 700; fill: var(--ink) }
 
 .reach { fill: none; stroke: transparent; stroke-width: 46; stroke-linecap: round; transition: stroke .15s }
-.closed .reach { stroke: #4a3b3055; stroke-width: 14 }
+.shade { fill: none; stroke: #4a3b3055; stroke-width: 14; stroke-linecap: round }
+
+/* A spot always belongs to the same lane or place, so nothing that comes and goes takes a press.
+   A pad that's always there takes it instead. */
+.gate, .narrowed, .pip-board, .pip, .fork { pointer-events: none }
+.pad { fill: transparent }
 
 .milestone { fill: var(--paper); stroke: var(--ink); stroke-width: 1.6 }
 .minutes { font-size: 17px }
@@ -43,6 +48,6 @@ text { text-anchor: middle; font-family: var(--font-sans); font-weight: 700; fil
 /* The map is much smaller on a phone, so its signs take more of it. */
 @media (width < 600px) {
   .sign { scale: 1.45 }
-  .fork { scale: 1.45; translate: 0 8px }
+  .fork, .fork-pad { scale: 1.45; translate: 0 8px }
   .name, .nameplate { scale: 1.45; translate: 0 -9px }
 }

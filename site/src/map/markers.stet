@@ -18,13 +18,15 @@ pub view LaneMarker(
   on.press,
 ) {
   live lane = level.village.lanes[id]
+  live path = curve(level, id).path()
   live fewest = limits.fewest_handfuls(@lane)
   live most = limits.most_handfuls(@lane)
   live berries = if @most == 0 { "no berries" } else { "{words.span(@fewest, @most)} handfuls" }
 
   // The signpost is the button, but a press anywhere along the lane counts.
   <g class="lane" role="presentation" class.closed={is_closed} on.click={on.press()}>
-    <path class="reach" d={curve(level, id).path()}/>
+    <path class="reach" d={@path}/>
+    if is_closed { <path class="shade" d={@path}/> }
     <g transform={curve(level, id).at(0.5).translation()}>
       <g
         class="sign"
@@ -36,6 +38,7 @@ pub view LaneMarker(
         on.keydown.enter={on.press()}
         on.keydown.space.prevent={on.press()}
       >
+        <rect class="pad" x="-37" y="-19" width="74" height="48"/>
         if is_narrowed { <circle class="narrowed" cy="6" r="30"/> }
         <Gate is_closed={is_closed}/>
         <Milestone minutes={@lane.minutes}/>
@@ -137,8 +140,9 @@ pub view PlaceMarker(level: Level, id: PlaceId, is_start: Bool, fork: Fork?, on.
     <g transform="translate(0 13)"><landmarks.Drawing landmark={@landmark}/></g>
     <rect class="nameplate" x={-@label_width / 2} y="18" width={@label_width} height="22" rx="6"/>
     <text class="name" y="34">{@landmark.label}</text>
-    if fork is some(found) {
-      <g transform="translate(0 -32)"><g class="fork"><ForkMark fork={found}/></g></g>
-    }
+    <g transform="translate(0 -32)">
+      <rect class="pad fork-pad" x="-22" y="-10" width="44" height="20"/>
+      if fork is some(found) { <g class="fork"><ForkMark fork={found}/></g> }
+    </g>
   </g>
 }

@@ -1,5 +1,6 @@
 import test_tabs { BoundingBox, css, open_tab }
 import ../playing { barn_puzzle, forks, pencil_in, send_from }
+import ../screens { middle }
 
 with test_tabs
 
@@ -56,5 +57,3 @@ test "on a phone, no place's mark touches a name or a sign" {
   expect marks.filter(moved => others.any(other => other.overlaps(moved))) == []
   expect not tab.overflows_horizontally(css("html"))
 }
-
-fn middle(box: BoundingBox) -> (F64, F64) { (box.x + box.width / 2.0, box.y + box.height / 2.0) }
