@@ -136,6 +136,30 @@ test "the largest village fits a phone" {
   expect closed_gates(tab) == 1 and not tab.overflows_horizontally(css("html"))
 }
 
+test "a phone on its side shows why a gate was refused" {
+  screen = each(with_finger(844, 390), with_finger(667, 375))
+  tab = screen.open(barn_puzzle)
+  for lane in ["Barn–Oak", "Oak–Pond", "Home–Oak"] { tab.tap(lane) }
+  expect tab.texts(css(".notice")) == ["That would cut the Oak off from home."]
+  expect screen.shows_all_of(tab.bounding_box(css(".notice")))
+  expect not tab.overflows_horizontally(css("html"))
+}
+
+test "a phone on its side shows all of her walk, and the button that skips it" {
+  set_time_limit(120s)
+  screen = each(with_finger(844, 390), with_finger(667, 375))
+  tab = screen.open(barn_puzzle)
+  for label in ["Barn–Oak", "Oak–Pond", "Home–Oak", "Open all", "Send her home"] { tab.tap(label) }
+  expect screen.shows_all_of(tab.bounding_box("Skip to the end"))
+  for _ in 0..15 {
+    expect screen.shows_all_of(tab.bounding_box(css(".tansy")))
+    wait(200ms)
+  }
+
+  expect tab.texts(css(".route")) == ["School → Barn → Oak → Home"]
+  expect not tab.overflows_horizontally(css("html"))
+}
+
 test "no presses or reloads make the page panic" {
   set_time_limit(240s)
   tab = open_tab("/")

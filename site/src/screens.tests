@@ -32,6 +32,10 @@ pub fn Screen.press_at(self, tab: BrowserTab, point: (F64, F64)) {
   }
 }
 
+pub fn Screen.shows_all_of(self, box: BoundingBox) -> Bool {
+  0.0 <= box.x <= F64(@width) - box.width and 0.0 <= box.y <= F64(@height) - box.height
+}
+
 pub fn middle(box: BoundingBox) -> (F64, F64) {
   (box.x + box.width / 2.0, box.y + box.height / 2.0)
 }
