@@ -34,6 +34,7 @@ function connect(chromium) {
   })
 
   return (method, params, sessionId) => new Promise((resolve, reject) => {
+    setTimeout(reject, 120_000, Error(`Chromium never answered ${method}`)).unref()
     waiting.set(++lastId, ({ result, error }) => error ? reject(Error(error.message)) : resolve(result))
     chromium.stdio[3].write(JSON.stringify({ id: lastId, method, params, sessionId }) + "\0")
   })
@@ -74,6 +75,7 @@ export async function withChromium(site, work) {
     await work(open)
   } finally {
     chromium.kill()
+    setTimeout(() => chromium.kill("SIGKILL"), 5000).unref()
     await once(chromium, "exit")
     server.close()
     await rm(profile, { recursive: true, force: true, maxRetries: 5 })
