@@ -20,7 +20,7 @@ other games. Tab, Enter and Space work on the map.
 It's written in Stet, whose pages are experimental, and has been tried only in Chromium.
 
     stet run --watch       # serves it at http://127.0.0.1:8080, and needs Node 22.15 or later
-    stet test --scripts    # the script needs Node and Chromium
+    stet test --scripts    # the scripts need Node and Chromium
     stet prove
     stet release           # writes the site to site/dist
 
@@ -129,8 +129,9 @@ These are only tested:
   alone. Her help is saved, and a tab that has missed the picking can't spoil its result by asking.
 - No press asks Gran within a second of Tansy's getting home, however she gets there.
 - On 20 screens from 320 to 1920 wide, each at three text sizes, the notebook's pages have their room
-  at each stage (test/notebook.mjs), and the map stays still as a gate closes (test/gates.mjs). The
-  latter also tries a fine grid of spots on each village's map, before and after each gate closes.
+  at each stage (test/notebook.mjs), refusals and her walk come into view (test/in_view.mjs), and the
+  map stays still as a gate closes (test/gates.mjs). That last also tries a fine grid of spots on each
+  village's map, before and after each gate closes.
 - On a phone 360 wide, no place's mark or pencil tag touches a name or a milestone, in any village.
 - The address names the game that's open, which is checked after every event in every page test.
 - Your games leads back to a begun game, whatever took its place, by a pointer, the keys or a finger.
@@ -174,6 +175,11 @@ These are only tested:
   they scroll, and the page grows downwards if they'd have less.
 - A spot on the map always belongs to the same lane or place, whatever is drawn there just now, and
   the map stays still as it's pressed. So any spot that closes a gate opens it again.
+- The map is never taller than the window. Send her home scrolls all of it into view, and a refusal
+  scrolls its reason into view.
+- A short window, such as a phone on its side, has the afternoon beside the map and the notebook
+  below. If the text is too large for that, they're one above the other, and Skip to the end may be
+  out of view while she walks.
 
 ## Hunches
 
@@ -213,7 +219,7 @@ These are only tested:
 
 ## The code
 
-It's in site/src, apart from the one script in test/.
+It's in site/src, apart from the scripts in test/.
 
 - rules/ has the game, with no vars or views. Start with choice.stet, which says what a cheapest
   route is, and then plan.stet, notebook.stet and game.stet. picking_rules.stet says what a walk may

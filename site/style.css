@@ -29,13 +29,22 @@ aside { display: flex; flex-direction: column; gap: 12px; min-width: 0 }
 
 .board { min-width: 0 }
 
-.frame { border-radius: 14px; overflow: hidden; box-shadow: 0 0 0 1.5px #8a9c68, 0 6px 18px #43342c2e }
+/* The map always fits the window, so that all of her walk can be seen at once. */
+.frame {
+  --most-height: calc(100svh - 16px);
+  max-width: calc(var(--most-height) * 900 / 690);
+  margin-inline: auto;
+  scroll-margin: 8px;
+  border-radius: 14px;
+  overflow: hidden;
+  box-shadow: 0 0 0 1.5px #8a9c68, 0 6px 18px #43342c2e;
+}
 
 /* A notice takes the goal's place, so that it never covers the map. */
 .caption { display: grid; margin-bottom: 8px }
 .caption > p { grid-area: 1 / 1 }
 .goal { font-size: .9375rem }
-.notice { display: grid; place-items: center; padding-inline: 16px; border-radius: 12px; background: var(--ink); color: var(--paper); font-size: 1rem; text-align: center }
+.notice { display: grid; place-items: center; padding-inline: 16px; border-radius: 12px; background: var(--ink); color: var(--paper); font-size: 1rem; text-align: center; scroll-margin: 8px }
 .notice:empty { opacity: 0; pointer-events: none }
 .goal:has(+ .notice:not(:empty)) { opacity: 0 }
 
@@ -58,6 +67,21 @@ aside { display: flex; flex-direction: column; gap: 12px; min-width: 0 }
   .page { width: min(100%, max(960px, (100dvh - 128px) * 900 / 690 + 456px)) }
   main { grid-template-columns: 1fr 400px }
   aside { min-height: 560px }
+}
+
+/* Above the afternoon, the map leaves room in the window for Skip to the end. */
+@media (width < 960px) and (height >= 660px) {
+  .frame { --most-height: calc(100svh - 270px) }
+}
+
+/* A phone on its side has the afternoon beside the map, and the notebook below them both. */
+@media (35em <= width < 960px) and (height < 660px) {
+  .page { padding-inline: 12px }
+  main { grid-template-columns: min(55%, (100svh - 80px) * 900 / 690) minmax(0, 1fr); gap: 12px }
+  aside { display: contents }
+  .today { align-self: start }
+  .notebook { grid-column: 1 / -1 }
+  .goal { font-size: .8125rem }
 }
 
 @media (width < 600px) {

@@ -23,9 +23,9 @@ view Page() {
       <div class="board">
         <div class="caption">
           <Goal/>
-          <p class="notice" role="status">{play.notice}</p>
+          <p id="notice" class="notice" role="status">{play.notice}</p>
         </div>
-        <div class="frame" on.pointerdown={@scrolled = window.scroll_y}><VillageMap/></div>
+        <div id="map" class="frame" on.pointerdown={@scrolled = window.scroll_y}><VillageMap/></div>
       </div>
       <aside>
         <section class="sheet today" tabindex="-1" aria-live="polite"><Today/></section>

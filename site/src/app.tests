@@ -157,7 +157,8 @@ test "a phone on its side shows all of her walk, and the button that skips it" {
   }
 
   expect tab.texts(css(".route")) == ["School → Barn → Oak → Home"]
-  expect not tab.overflows_horizontally(css("html"))
+  tab.tap("Lanes")
+  expect not tab.overflows_horizontally(css("html, .pages, .limits"))
 }
 
 test "no presses or reloads make the page panic" {

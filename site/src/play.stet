@@ -115,13 +115,16 @@ fn enter(next: Stage) {
   @notice = ""
 }
 
-pub fn tell(message: Str) { @notice = message }
+pub fn tell(message: Str) {
+  @notice = message
+  if not message.is_empty() { Window.scroll_into_view("notice") }
+}
 
 // A change on the map starts from the plan that it shows. It's none if there's none to change.
 fn plan_on_map() -> Plan? {
   if @stage == :walking or @game.picking is not none { return none }
   if not @game.can_watch() {
-    @notice = "There are no afternoons left."
+    tell("There are no afternoons left.")
     return none
   }
 
@@ -159,8 +162,7 @@ pub fn open_all_gates() {
 pub fn ask_gran() {
   if @stage != :planning { return }
   @plan = @game.ask_gran() else {
-    @notice = "Gran can't think of anything that would tell you more."
-    return
+    return tell("Gran can't think of anything that would tell you more.")
   }
 
   @notice = "“Try it like this, dear,” says Gran."
@@ -180,6 +182,7 @@ pub fn send_her_home() {
   @game.watch(@plan)
   @stride = 0.0
   enter(:walking)
+  Window.scroll_into_view("map")
   if Window.matches_media("(prefers-reduced-motion: reduce)") { arrive() }
   library.keep(@game)
 }

@@ -46,7 +46,7 @@ text { text-anchor: middle; font-family: var(--font-sans); font-weight: 700; fil
 }
 
 /* The map is much smaller on a phone, so its signs take more of it. */
-@media (width < 600px) {
+@media (width < 600px), (width < 960px) and (height < 660px) {
   .sign { scale: 1.45 }
   .fork, .fork-pad { scale: 1.45; translate: 0 8px }
   .name, .nameplate { scale: 1.45; translate: 0 -9px }

@@ -16,6 +16,6 @@ h1 { margin: 0 auto 0 0; font-size: 1.9rem; font-style: italic }
 
 @media (width < 960px) {
   h1 { font-size: 1.5rem }
-  .segmented { order: 1; width: 100% }
+  .segmented { order: 1; flex-wrap: wrap; width: 100% }
   .segmented button { flex: 1; gap: 4px; padding-inline: 2px; font-size: .8125rem }
 }
