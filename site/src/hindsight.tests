@@ -200,6 +200,20 @@ test "it outlasts another tab's asking, but not another tab's diary" {
   }
 }
 
+test "asking Gran in another tab leaves this one on its page, and counts as her help in both" {
+  tab = open_tab(barn_puzzle)
+  send_from(tab, "School", ["Barn–Oak", "Pond–School"])
+  send_from(tab, "School", [])
+  other = open_tab(barn_puzzle)
+  expect ask_on(tab, 1) == the_same
+  click_each(other, ["Next afternoon", "Ask Gran"])
+  expect tab.texts(css(".entry[aria-pressed=true] .day")) == ["1"] and answer(tab) == the_same
+
+  pick_by_the_barn(tab)
+  tab.click("Chance it")
+  for ended in [tab, other] { expect ended.has_text(css(".report"), "with Gran's help") }
+}
+
 test "her setup costs the third rosette before the picking, after a warning, and for good" {
   set_time_limit(120s)
   tab = open_tab(barn_puzzle)
