@@ -166,6 +166,34 @@ test "two tabs on one puzzle share its afternoons" {
   expect one.count(css(".entry")) == 2 and one.texts(css(".hidings b")) == ["6"]
 }
 
+// All that shows, but for the warning about a rosette that Gran's help has already cost.
+fn all_but_the_warning(tab: BrowserTab) -> Text {
+  tab.screen().lines().filter(line => not line.contains("costs the third rosette")).join("\n")
+}
+
+test "another tab that neither watches nor picks changes nothing here, whatever I'm doing" {
+  set_time_limit(120s)
+  here: List<List<Str>> = [
+    [css(".diary li:last-child .entry"), "What would Gran have tried?"],
+    ["Home"],
+    ["Mill", "Home–Mill"],
+    ["Barn", "Home–Oak", "Send her home"],
+    ["Go picking", "Barn", "Oak", "Mill"],
+  ]
+  there: List<List<Str>> = [
+    ["Next afternoon", "Ask Gran"],
+    ["What would Gran have tried?"],
+    ["Amblewick", "Little Dawdle"],
+  ]
+  tab = open_tab(barn_puzzle)
+  send_from(tab, "School", ["Barn–Oak", "Pond–School"])
+  send_from(tab, "School", [])
+  click_each(tab, each(here))
+  before = all_but_the_warning(tab)
+  click_each(open_tab(barn_puzzle), each(there))
+  expect all_but_the_warning(tab) == before
+}
+
 test "a game isn't wiped when another tab, which has forgotten it, starts the same puzzle" {
   (one, other) = (open_tab(barn_puzzle), open_tab("/?village=1&puzzle=71"))
   solve_barn_puzzle(one)
