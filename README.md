@@ -136,7 +136,8 @@ These are only tested:
 - The address names the game that's open, which is checked after every event in every page test.
 - Your games leads back to a begun game, whatever took its place, by a pointer, the keys or a finger.
 - Two tabs share a game, and a village is as it was left. Within a game, only the player's own
-  changes alter their plan and their walk. No tooltip needs a pointer.
+  changes alter their plan and their walk, and only an afternoon or a picking in another tab turns
+  this one's page. No tooltip needs a pointer.
 - Saving, how good Gran's advice is, and all that the page draws and says. Page tests read these back,
   and compare them with answers that were worked out by hand or pinned.
 
@@ -215,7 +216,8 @@ These are only tested:
   or a finger, since that may have been meant for Skip to the end. Turning to a page ends the wait,
   and the keys never have to wait.
 - Asking changes nothing else. The answer isn't saved, and stays until the player leaves that page,
-  or another tab's diary takes the place of this one's.
+  another tab's diary takes the place of this one's, or another tab goes picking, which shows the
+  ending in both. Asking Gran in another tab counts as her help here too, and turns no page.
 
 ## The code
 

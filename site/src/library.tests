@@ -168,7 +168,7 @@ test "two tabs on one puzzle share its afternoons" {
 
 // All that shows, but for the warning about a rosette that Gran's help has already cost.
 fn all_but_the_warning(tab: BrowserTab) -> Text {
-  tab.screen().lines().filter(line => not line.contains("costs the third rosette")).join("\n")
+  tab.screen().replace(" Before the picking, her advice costs the third rosette.", "")
 }
 
 test "another tab that neither watches nor picks changes nothing here, whatever I'm doing" {
@@ -177,7 +177,7 @@ test "another tab that neither watches nor picks changes nothing here, whatever 
     [css(".diary li:last-child .entry"), "What would Gran have tried?"],
     ["Home"],
     ["Mill", "Home–Mill"],
-    ["Barn", "Home–Oak", "Send her home"],
+    ["Church", "Send her home"],
     ["Go picking", "Barn", "Oak", "Mill"],
   ]
   there: List<List<Str>> = [

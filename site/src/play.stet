@@ -88,7 +88,7 @@ pub fn catch_up(take further: Game) {
   can_carry_on = match @stage {
     :planning => further.can_watch()
     :picking => further.picking is none
-    else => false
+    else => further.diary == @game.diary and further.picking == @game.picking
   }
 
   if not can_carry_on { enter(first_stage(further)) }
