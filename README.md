@@ -127,7 +127,7 @@ These are only tested:
   tab that has missed the others' saves.
 - Gran's answer stays on its own page of its own game, and leaves the map, the hunch and the plan
   alone. Her help is saved, and a tab that has missed the picking can't spoil its result by asking.
-- No press asks Gran within a second of Tansy's getting home, however she gets there.
+- No click or tap asks Gran within a second of Tansy's getting home, however she gets there.
 - On 20 screens from 320 to 1920 wide, each at three text sizes, the notebook's pages have their room
   at each stage (test/notebook.mjs), refusals and her walk come into view (test/in_view.mjs), and the
   map stays still as a gate closes (test/gates.mjs). That last also tries a fine grid of spots on each
@@ -178,9 +178,9 @@ These are only tested:
   the map stays still as it's pressed. So any spot that closes a gate opens it again.
 - The map is never taller than the window. Send her home scrolls all of it into view, and a refusal
   scrolls its reason into view.
-- A short window, such as a phone on its side, has the afternoon beside the map and the notebook
-  below. If the text is too large for that, they're one above the other, and Skip to the end may be
-  out of view while she walks.
+- A window that's short and under 960 px wide, such as a phone on its side, has the afternoon beside
+  the map and the notebook below. If it's too narrow for that at its text size, they're one above the
+  other, and Skip to the end may be out of view while she walks.
 
 ## Hunches
 

@@ -161,9 +161,8 @@ pub fn open_all_gates() {
 
 pub fn ask_gran() {
   if @stage != :planning { return }
-  @plan = @game.ask_gran() else {
-    return tell("Gran can't think of anything that would tell you more.")
-  }
+  @plan =
+    @game.ask_gran() else return tell("Gran can't think of anything that would tell you more.")
 
   @notice = "“Try it like this, dear,” says Gran."
   library.keep(@game)
