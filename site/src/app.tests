@@ -32,7 +32,7 @@ test "a second press on the same spot of a hedge opens its gate" {
   tab = screen.open(barn_puzzle)
   screen.press_at(tab, spot)
   expect closed_gates(tab) == 1 and tab.attribute("Barn–Oak", "aria-pressed") == "true"
-  wait(1s)
+  wait(1s)  // The gate has swung shut by then.
   screen.press_at(tab, spot)
   expect closed_gates(tab) == 0
 }

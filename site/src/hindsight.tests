@@ -1,13 +1,12 @@
 // What Gran would have tried, as the diary shows it.
-import test_tabs { BrowserTab, css, open_blank_tab, open_tab, wait }
+import test_tabs { BrowserTab, css, open_blank_tab, open_tab }
 import ./playing {
-  barn_puzzle, click_each, draws, pencil_in, send_from, solve_barn_puzzle, standing,
+  answer, barn_puzzle, click_each, diary_page, draws, pencil_in, pick_by_the_barn, question,
+  send_from, solve_barn_puzzle, standing, wait_until_gran_can_be_asked, warning,
 }
 
 with test_tabs
 
-const question = "What would Gran have tried?"
-const warning = "Before the picking, her advice costs the third rosette."
 const games_key = "the-long-way-home"
 const the_same: List<Text> = ["Gran would have done the same."]
 
@@ -21,19 +20,10 @@ const second_answer: List<Text> = [
   "Her setup could have left at most 10 of 20 hidings, and yours 14.",
 ]
 
-fn answer(tab: BrowserTab) -> List<Text> { tab.texts(css(".hindsight p")) }
-
-// The diary has its latest page first.
-fn turn_to(tab: BrowserTab, page: Int) { tab.click(css(".diary li:nth-last-child({page}) .entry")) }
-
 fn ask_on(tab: BrowserTab, page: Int) -> List<Text> {
-  turn_to(tab, page)
+  tab.click(diary_page(page))
   tab.click(question)
   answer(tab)
-}
-
-fn pick_by_the_barn(tab: BrowserTab) {
-  click_each(tab, ["Go picking", "School", "Barn", "Oak", "Home", "Set out"])
 }
 
 test "each page has her setup for that afternoon, and both figures" {
@@ -59,7 +49,7 @@ test "asking leaves the map and a finished game's result alone" {
   expect tab.attribute("Barn", "aria-pressed") == "true"
   expect tab.count(css(".lane.closed")) == 1 and tab.attribute("Home–Oak", "aria-pressed") == "true"
 
-  turn_to(tab, 1)
+  tab.click(diary_page(1))
   expect answer(tab).is_empty()
   tab.click("Back to the basket")
   expect tab.count(css(".won")) == 3 and tab.stored(:local, games_key) == saved
@@ -120,7 +110,7 @@ test "she can be asked by a finger in the largest village, and her answer fits a
   send_from(tab, "School", [])
   expect not tab.overflows_horizontally(css("html"))
   click_each(tab, ["Go picking", "Orchard", "Home", "Set out", "Chance it"])
-  turn_to(tab, 1)
+  tab.click(diary_page(1))
   tab.tap(question)
   expect answer(tab) == [
     "Gran would have started Tansy at the School, and closed Barn–Forge, Forge–Pond and Pond–Well.",
@@ -162,14 +152,14 @@ test "her answer stays until I leave its page, and doesn't come back" {
   send_from(tab, "School", [])
   send_from(tab, "Barn", ["Home–Oak"])
   expect ask_on(tab, 1) == first_answer
-  turn_to(tab, 1)
+  tab.click(diary_page(1))
   click_each(tab, [question, "Home", "How to play", "Got it", "Your games", css("[aria-current]")])
   pencil_in(tab, ["3 on Barn–Oak", "Diary"])
   expect answer(tab) == first_answer
 
-  tab.click(each("Next afternoon", "Go picking", "Mill", css(".diary li:first-child .entry")))
+  tab.click(each("Next afternoon", "Go picking", "Mill", diary_page(2)))
   expect answer(tab).is_empty()
-  turn_to(tab, 1)
+  tab.click(diary_page(1))
   expect answer(tab).is_empty()
 }
 
@@ -220,7 +210,7 @@ test "her setup costs the third rosette before the picking, after a warning, and
   solve_barn_puzzle(tab)
   expect tab.is_visible(warning) and ask_on(tab, 1) == first_answer
   if each(false, true) { tab.reload() }
-  turn_to(tab, 2)
+  tab.click(diary_page(2))
   expect not tab.is_visible(warning)
   pick_by_the_barn(tab)
   expect tab.is_visible("You watched for 3 afternoons, with Gran's help. Gran alone needs 3.")
@@ -235,7 +225,7 @@ test "hearing that she'd have done the same costs nothing" {
   send_from(tab, "Barn", ["Home–Oak"])
   pick_by_the_barn(tab)
   expect tab.count(css(".won")) == 3
-  turn_to(tab, 2)
+  tab.click(diary_page(2))
   expect tab.is_visible(question) and not tab.is_visible(warning)
 }
 
@@ -246,7 +236,7 @@ test "a tab that has missed the picking can't spoil its result by asking" {
   solve_barn_puzzle(elsewhere)
   pick_by_the_barn(elsewhere)
   tab.store(:local, games_key, elsewhere.stored(:local, games_key), is_heard: false)
-  wait(2s)
+  wait_until_gran_can_be_asked()
   tab.click(question)
   expect tab.count(css(".won")) == 3
   tab.reload()
@@ -258,7 +248,7 @@ test "a tab that has missed an afternoon catches up, and gets no advice for free
   send_from(tab, "School", [])
   solve_barn_puzzle(elsewhere)
   tab.store(:local, games_key, elsewhere.stored(:local, games_key), is_heard: false)
-  wait(2s)
+  wait_until_gran_can_be_asked()
   tab.click(question)
   expect tab.count(css(".entry")) == 3 and answer(tab).is_empty() and tab.is_visible(warning)
 }

@@ -1,7 +1,8 @@
 import json
 import test_tabs { BrowserTab, css, open_blank_tab, open_tab, wait }
 import ./playing {
-  barn_puzzle, click_each, open_with_ten_begun, pips, send_from, solve_barn_puzzle,
+  barn_picking, barn_puzzle, click_each, diary_page, open_with_ten_begun, pick_by_the_barn,
+  pick_too_few, pips, question, send_from, solve_barn_puzzle, warning,
 }
 
 with test_tabs
@@ -78,7 +79,7 @@ test "a link doesn't open another village's game that has the same number" {
 test "leaving for another village stops her walk" {
   tab = open_tab(barn_puzzle)
   click_each(tab, ["Send her home", "Amblewick"])
-  wait(10s)
+  wait(10s)  // That's long enough for any walk to have ended.
   expect tab.is_visible("Afternoon 1 of 10") and tab.count(css(".trail")) == 0
 }
 
@@ -148,7 +149,7 @@ test "leaving a game that isn't begun costs no begun one, though another tab has
 test "a win is remembered, and can be sent to a friend" {
   tab = open_tab(barn_puzzle)
   solve_barn_puzzle(tab)
-  click_each(tab, ["Go picking", "School", "Barn", "Oak", "Home", "Set out"])
+  pick_by_the_barn(tab)
   tab.visit("/")
   expect tab.is_visible("Jam for tea!")
   tab.click("Challenge a friend")
@@ -167,14 +168,12 @@ test "two tabs on one puzzle share its afternoons" {
 }
 
 // All that shows, but for the warning about a rosette that Gran's help has already cost.
-fn all_but_the_warning(tab: BrowserTab) -> Text {
-  tab.screen().replace(" Before the picking, her advice costs the third rosette.", "")
-}
+fn all_but_the_warning(tab: BrowserTab) -> Text { tab.screen().replace(" {warning}", "") }
 
 test "another tab that neither watches nor picks changes nothing here, whatever I'm doing" {
   set_time_limit(120s)
   here: List<List<Str>> = [
-    [css(".diary li:last-child .entry"), "What would Gran have tried?"],
+    [diary_page(1), question],
     ["Home"],
     ["Mill", "Home–Mill"],
     ["Church", "Send her home"],
@@ -182,7 +181,7 @@ test "another tab that neither watches nor picks changes nothing here, whatever 
   ]
   there: List<List<Str>> = [
     ["Next afternoon", "Ask Gran"],
-    ["What would Gran have tried?"],
+    [question],
     ["Amblewick", "Little Dawdle"],
   ]
   tab = open_tab(barn_puzzle)
@@ -205,7 +204,7 @@ test "a game isn't wiped when another tab, which has forgotten it, starts the sa
 // A tab that's frozen doesn't hear what the others save.
 test "a tab that's behind can't undo a picking, and takes up the finished game" {
   elsewhere = open_tab(barn_puzzle, browser: "elsewhere")
-  click_each(elsewhere, ["Go picking", "Barn", "Oak", "Home", "Set out", "Chance it"])
+  pick_too_few(elsewhere)
 
   tab = open_tab(barn_puzzle)
   tab.store(
@@ -218,7 +217,7 @@ test "a tab that's behind can't undo a picking, and takes up the finished game" 
     ["Send her home"],
     ["Ask Gran"],
     ["Amblewick", "Little Dawdle"],
-    ["Go picking", "School", "Barn", "Oak", "Home", "Set out", "Chance it"],
+    barn_picking + ["Chance it"],
   ]
   click_each(tab, each(moves))
   expect tab.is_visible("You picked 3 handfuls, and needed 5.")
@@ -240,7 +239,7 @@ test "a tab that's ahead keeps its game when it finds a save that it had missed"
 test "a guess that's being asked about is dropped if another tab finishes first" {
   (one, other) = (open_tab(barn_puzzle), open_tab(barn_puzzle))
   click_each(one, ["Go picking", "Oak", "Home", "Set out"])
-  click_each(other, ["Go picking", "Barn", "Oak", "Home", "Set out", "Chance it"])
+  pick_too_few(other)
   one.click("Chance it")
   expect one.is_visible("You picked 3 handfuls, and needed 5.")
 }
@@ -355,7 +354,8 @@ test "the address names a puzzle by a code, which opens it in another browser" {
   send_from(tab, "School", [])
   expect tab.texts(css(".route")) == ["School → Barn → Oak → Home"]
   expect tab.texts(css(".hidings b")) == ["20"]
-  click_each(tab, ["Go picking", "School", "Barn", "Oak", "Home", "Set out", "Chance it"])
+  pick_by_the_barn(tab)
+  tab.click("Chance it")
   expect tab.is_visible("You picked 5 handfuls, which just fills the basket.")
   tab.click("Challenge a friend")
   expect tab.copied() is some(link) and link.starts_with("http") and link.ends_with(address)

@@ -1,5 +1,5 @@
 // Steps and questions that the page tests share.
-import test_tabs { BrowserTab, css, open_blank_tab }
+import test_tabs { BrowserTab, css, open_blank_tab, wait }
 
 // This puzzle has 3 handfuls on Barn–Oak and 2 on Barn–School, and Gran needs 3 afternoons for it.
 pub const barn_puzzle = "/?village=1&code=b0668449"
@@ -49,6 +49,29 @@ pub fn solve_barn_puzzle(tab: BrowserTab) {
   send_from(tab, "Barn", ["Home–Oak"])
   send_from(tab, "School", ["Barn–Oak", "Pond–School"])
 }
+
+// This walk has all of the barn puzzle's berries. If the notebook can't promise that, the page is
+// left asking whether to chance it.
+pub const barn_picking: List<Str> = ["Go picking", "School", "Barn", "Oak", "Home", "Set out"]
+
+pub fn pick_by_the_barn(tab: BrowserTab) { click_each(tab, barn_picking) }
+
+// This walk gathers 3 of the 5 handfuls that the barn puzzle needs.
+pub fn pick_too_few(tab: BrowserTab) {
+  click_each(tab, ["Go picking", "Barn", "Oak", "Home", "Set out", "Chance it"])
+}
+
+// The pages count from 1, and the diary lists its latest first.
+pub fn diary_page(page: Int) -> Text { css(".diary li:nth-last-child({page}) .entry") }
+
+pub const question = "What would Gran have tried?"
+pub const warning = "Before the picking, her advice costs the third rosette."
+
+// What Gran says that she'd have tried.
+pub fn answer(tab: BrowserTab) -> List<Text> { tab.texts(css(".hindsight p")) }
+
+// Just after Tansy gets home, the question takes no click, since that may be meant for Skip.
+pub fn wait_until_gran_can_be_asked() { wait(2s) }
 
 pub fn click_each(tab: BrowserTab, labels: [Str]) {
   for label in labels { tab.click(label) }

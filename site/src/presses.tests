@@ -1,11 +1,11 @@
 // A press that's meant for something else never asks Gran.
 import test_tabs { BrowserTab, becomes_true, css, wait }
-import ./playing { barn_puzzle, click_each, send_from }
+import ./playing {
+  answer, barn_puzzle, pick_by_the_barn, question, send_from, wait_until_gran_can_be_asked,
+}
 import ./screens { middle, with_finger, with_mouse }
 
 with test_tabs
-
-const question = "What would Gran have tried?"
 
 fn was_helped(tab: BrowserTab) -> Bool {
   shelf = tab.stored(:local, "the-long-way-home") else panic("nothing is kept")
@@ -26,11 +26,11 @@ test "pressing Skip to the end half a second late costs no rosette" {
   expect becomes_true(3s, () => tab.is_visible("Next afternoon"))
   wait(500ms)
   screen.press_at(tab, middle(skip))
-  expect tab.count(css(".hindsight p")) == 0
+  expect answer(tab).is_empty()
 
   send_from(tab, "Barn", ["Home–Oak"])
   send_from(tab, "School", ["Barn–Oak", "Pond–School"])
-  click_each(tab, ["Go picking", "School", "Barn", "Oak", "Home", "Set out"])
+  pick_by_the_barn(tab)
   expect tab.is_visible("You watched for 3 afternoons. Gran alone needs 3.")
   expect tab.count(css(".won")) == 3
 }
@@ -40,16 +40,16 @@ test "really asking her, two seconds after Tansy gets home, counts as her help" 
   screen = each(with_mouse(940, 1040), with_finger(820, 1180))
   tab = screen.open(barn_puzzle)
   send_from(tab, "School", [])
-  wait(2s)
+  wait_until_gran_can_be_asked()
   screen.press_at(tab, middle(tab.bounding_box(question)))
-  expect tab.texts(css(".hindsight p")) == [
+  expect answer(tab) == [
     "Gran would have started Tansy at the School, and closed Barn–Oak and Pond–School.",
     "Her setup could have left at most 26 of 72 hidings, and yours 47.",
   ]
 
   send_from(tab, "Barn", ["Home–Oak"])
   send_from(tab, "School", ["Barn–Oak", "Pond–School"])
-  click_each(tab, ["Go picking", "School", "Barn", "Oak", "Home", "Set out"])
+  pick_by_the_barn(tab)
   expect tab.is_visible("You watched for 3 afternoons, with Gran's help. Gran alone needs 3.")
   expect tab.count(css(".won")) == 2
 }
@@ -69,12 +69,12 @@ test "no press asks Gran within a second of Tansy's getting home, however she ge
   for pause in [0ms, 500ms, 500ms] {
     wait(pause)
     screen.press_at(tab, middle(tab.bounding_box(question)))
-    expect not was_helped(tab) and tab.count(css(".hindsight p")) == 0
+    expect not was_helped(tab) and answer(tab).is_empty()
   }
 
-  wait(1s)
+  wait(1s)  // That makes two seconds, so the press is meant for Gran.
   screen.press_at(tab, middle(tab.bounding_box(question)))
-  expect was_helped(tab) and tab.count(css(".hindsight p")) == 2
+  expect was_helped(tab) and answer(tab).size == 2
 }
 
 test "nor does a double click on Keep watching, though Ask Gran takes its place" {

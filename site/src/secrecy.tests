@@ -1,7 +1,7 @@
 // The proof in rules/secrecy.stet stops at the game. These tests play two puzzles side by side, and
 // compare what the page draws and says.
-import test_tabs { BrowserTab, css, open_tab, wait }
-import ./playing { click_each, pips }
+import test_tabs { BrowserTab, css, open_tab }
+import ./playing { click_each, pips, question, wait_until_gran_can_be_asked }
 import ./rules/levels { Level, levels }
 
 with test_tabs
@@ -77,10 +77,10 @@ test "until the picking, two puzzles that send her the same ways look the same" 
 
 test "so does what Gran would have tried, and the warning before it" {
   tabs = [0, 22].map(puzzle => open_tab("/?village=1&puzzle={puzzle}", browser: "{puzzle}"))
-  for label in ["Pond", "Send her home", "Skip to the end", "What would Gran have tried?"] {
+  for label in ["Pond", "Send her home", "Skip to the end", question] {
     for tab in tabs { tab.click(label) }
     expect all_that_shows(tabs[0], levels[0]) == all_that_shows(tabs[1], levels[0])
-    if label == "Skip to the end" { wait(2s) }
+    if label == "Skip to the end" { wait_until_gran_can_be_asked() }
   }
 
   expect tabs[0].has_text(css(".hindsight"), "at most 26 of 72 hidings, and yours 70.")

@@ -1,11 +1,9 @@
-import test_tabs { BrowserTab, css, open_tab }
-import ../playing { barn_puzzle, click_each, draws, pips, send_from, solve_barn_puzzle }
+import test_tabs { css, open_tab }
+import ../playing {
+  barn_puzzle, click_each, draws, pick_by_the_barn, pips, send_from, solve_barn_puzzle,
+}
 
 with test_tabs
-
-fn pick_by_the_barn(tab: BrowserTab) {
-  click_each(tab, ["Go picking", "School", "Barn", "Oak", "Home", "Set out"])
-}
 
 test "a sure walk, as quick as Gran, wins every rosette" {
   tab = open_tab(barn_puzzle)

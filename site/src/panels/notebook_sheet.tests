@@ -1,5 +1,7 @@
 import test_tabs { BrowserTab, css }
-import ../playing { barn_puzzle, pencil_in, send_from, solve_barn_puzzle, standing }
+import ../playing {
+  answer, barn_puzzle, diary_page, pencil_in, question, send_from, solve_barn_puzzle, standing,
+}
 import ../screens { with_finger }
 
 with test_tabs
@@ -25,13 +27,13 @@ test "a long diary can be read and turned on a tablet on its side" {
   send_from(tab, "Church", ["Dovecote–Mill", "Hives–Oak", "Inn–Well"])
   send_from(tab, "Pond", ["Home–Inn", "Mill–Stones"])
 
-  tab.tap(css(".diary li:last-child .entry"))
+  tab.tap(diary_page(1))
   expect tab.texts(css(".hidings b")) == ["15,060"]
   expect heights(tab).all(height => height >= 150.0)
-  tab.tap("What would Gran have tried?")
-  expect tab.count(css(".hindsight p")) > 0
+  tab.tap(question)
+  expect not answer(tab).is_empty()
   expect heights(tab).all(height => height >= 150.0)
-  tab.tap(css(".diary li:nth-last-child(2) .entry"))
+  tab.tap(diary_page(2))
   expect tab.texts(css(".hidings b")) == ["6,115"]
 }
 

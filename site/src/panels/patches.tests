@@ -1,11 +1,11 @@
 import test_tabs { BrowserTab, css, open_tab }
-import ../playing { barn_puzzle, click_each, no_hunch, pencil_in, send_from, standing }
+import ../playing {
+  barn_puzzle, click_each, diary_page, no_hunch, pencil_in, pick_by_the_barn, send_from, standing,
+}
 
 with test_tabs
 
 fn listed(tab: BrowserTab, patch: Int) -> List<Text> { tab.texts(css("[data-patch='{patch}'] li")) }
-
-fn diary_page(day: Int) -> Text { css(".diary li:nth-last-child({day}) .entry") }
 
 test "each patch lists its lanes, counting the hidings that fit the other pencilled patches" {
   tab = open_tab(barn_puzzle)
@@ -100,7 +100,7 @@ test "the ending says whether the hunch was right, and then it can't be changed"
   tab = open_tab(barn_puzzle)
   send_from(tab, "School", [])
   pencil_in(tab, [guess, "2 on Barn–School"])
-  click_each(tab, ["Go picking", "School", "Barn", "Oak", "Home", "Set out"])
+  pick_by_the_barn(tab)
   expect tab.is_visible("Chance it?")
   tab.click("Chance it")
   expect tab.is_visible(ending) and standing(tab) == stands and tab.count(css(".won")) == 1

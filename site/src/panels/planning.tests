@@ -1,5 +1,7 @@
 import test_tabs { BrowserTab, css, open_tab }
-import ../playing { barn_puzzle, click_each, draws, forks, pencil_in, send_from, standing }
+import ../playing {
+  barn_puzzle, click_each, draws, forks, pencil_in, pick_by_the_barn, send_from, standing,
+}
 
 with test_tabs
 
@@ -181,7 +183,7 @@ test "an afternoon that will settle the hunch does, and the hunch costs no roset
   expect standing(tab) == "Your hunch is certain."
   tab.click("Next afternoon")
   expect forks(tab) == []
-  click_each(tab, ["Go picking", "School", "Barn", "Oak", "Home", "Set out"])
+  pick_by_the_barn(tab)
   expect tab.count(css(".won")) == 3 and tab.is_visible("Your hunch was right.")
 }
 

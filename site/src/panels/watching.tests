@@ -26,7 +26,7 @@ test "a detour is drawn, explained and written down" {
 test "the notebook waits until she's home, and so does the map" {
   tab = open_tab(barn_puzzle)
   tab.click("Send her home")
-  wait(1s)
+  wait(1s)  // She's on the second of her three lanes.
   tab.click("Home–Oak")
   tab.click("Mill")
   expect tab.count(css(".closed")) == 0 and tab.attribute("School", "aria-pressed") == "true"
@@ -34,7 +34,7 @@ test "the notebook waits until she's home, and so does the map" {
   expect tab.texts(css(".hidings b")) == ["72"] and tab.count(css(".entry")) == 0
   expect pips(tab, "Pond–School") == (0, 3)
 
-  wait(2s)
+  wait(2s)  // Now she's home.
   expect tab.texts(css(".hidings b")) == ["20"] and tab.count(css(".entry")) == 1
 }
 

@@ -5,10 +5,11 @@ import ../playing {
 
 with test_tabs
 
-// Opens the list, and gives it time to play the saves back.
+fn wait_for_saves_to_play_back() { wait(1s) }
+
 fn list_games(tab: BrowserTab) -> List<Text> {
   tab.click("Your games")
-  wait(1s)
+  wait_for_saves_to_play_back()
   tab.texts(css(".games li"))
 }
 
@@ -95,7 +96,7 @@ test "the open game's row waits until she's home, and isn't set back by an old p
   tab = open_tab(barn_puzzle)
   tab.click("Send her home")
   expect list_games(tab) == ["1 of 7 afternoons, 72 hidings left Open now"]
-  wait(3s)
+  wait(3s)  // Now she's home.
   expect tab.texts(css(".games li")) == ["1 of 7 afternoons, 20 hidings left Open now"]
 
   tab.click("Close")
@@ -109,7 +110,7 @@ test "a row follows another tab's moves, and opens on those that the list missed
   (tab, other) = (open_tab("/?village=1&puzzle=71"), open_tab(barn_puzzle))
   expect list_games(tab) == ["Not begun Open now", "Not begun"]
   send_from(other, "School", [])
-  wait(1s)
+  wait_for_saves_to_play_back()
   expect tab.texts(row(2)) == ["1 of 7 afternoons, 20 hidings left"]
 
   other.close()
@@ -150,7 +151,7 @@ test "on a phone, a full list fits, and a finger opens its last game" {
   tab = open_with_ten_begun()
   tab.resize(360, 740)
   tab.tap("Your games")
-  wait(1s)
+  wait_for_saves_to_play_back()
   box = tab.bounding_box(css("dialog"))
   expect box.x >= 0.0 and box.x + box.width <= 360.0 and box.y + box.height <= 740.0
   expect not tab.overflows_horizontally(css("html, dialog"))
