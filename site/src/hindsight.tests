@@ -4,10 +4,12 @@ import ./playing {
   answer, barn_puzzle, click_each, diary_page, draws, pencil_in, pick_by_the_barn, question,
   send_from, solve_barn_puzzle, standing, wait_until_gran_can_be_asked, warning,
 }
+import ./stored {
+  barn_shelf, barn_solution, miss_saves, open_with, saved_plan, store_games, stored_games,
+}
 
 with test_tabs
 
-const games_key = "the-long-way-home"
 const the_same: List<Text> = ["Gran would have done the same."]
 
 const first_answer: List<Text> = [
@@ -43,7 +45,7 @@ test "asking leaves the map and a finished game's result alone" {
   tab = open_tab(barn_puzzle)
   solve_barn_puzzle(tab)
   pick_by_the_barn(tab)
-  saved = tab.stored(:local, games_key)
+  saved = stored_games(tab)
   expect ask_on(tab, 2) == second_answer
   expect draws(tab, "trail", ["Barn–Oak", "Oak–Pond", "Home–Pond"])
   expect tab.attribute("Barn", "aria-pressed") == "true"
@@ -52,7 +54,7 @@ test "asking leaves the map and a finished game's result alone" {
   tab.click(diary_page(1))
   expect answer(tab).is_empty()
   tab.click("Back to the basket")
-  expect tab.count(css(".won")) == 3 and tab.stored(:local, games_key) == saved
+  expect tab.count(css(".won")) == 3 and stored_games(tab) == saved
   tab.reload()
   expect tab.count(css(".won")) == 3 and ask_on(tab, 2) == second_answer
 }
@@ -137,12 +139,7 @@ test "she can be asked by the keys, which keep their place" {
 
 // The page won't spend an afternoon once one hiding is left, but a save can have one.
 test "it says so if she'd have thought of nothing" {
-  tab = open_blank_tab()
-  plans = `{"start":6,"closed":[]},{"start":0,"closed":[7]},{"start":6,"closed":[0,11]}`
-    + `,{"start":3,"closed":[]}`
-  shelf = `{"games":[{"village":"Little Dawdle","puzzle":1,"plans":[` + plans + "]}]}"
-  tab.store(:local, games_key, shelf)
-  tab.visit("/")
+  tab = open_with(barn_shelf(barn_solution + [saved_plan("Mill", [])]), "/")
   expect ask_on(tab, 4) == ["Gran would have thought of nothing that could tell you more."]
 }
 
@@ -185,7 +182,7 @@ test "it outlasts another tab's asking, but not another tab's diary" {
   } else {
     send_from(elsewhere, "Pond", [])
     click_each(elsewhere, ["Next afternoon", "Ask Gran"])
-    tab.store(:local, games_key, elsewhere.stored(:local, games_key))
+    store_games(tab, stored_games(elsewhere))
     expect tab.texts(css(".route")) == ["Pond → Home"] and answer(tab).is_empty()
   }
 }
@@ -235,7 +232,7 @@ test "a tab that has missed the picking can't spoil its result by asking" {
   send_from(tab, "School", [])
   solve_barn_puzzle(elsewhere)
   pick_by_the_barn(elsewhere)
-  tab.store(:local, games_key, elsewhere.stored(:local, games_key), is_heard: false)
+  miss_saves(tab, elsewhere)
   wait_until_gran_can_be_asked()
   tab.click(question)
   expect tab.count(css(".won")) == 3
@@ -247,7 +244,7 @@ test "a tab that has missed an afternoon catches up, and gets no advice for free
   (tab, elsewhere) = (open_tab(barn_puzzle), open_tab(barn_puzzle, browser: "elsewhere"))
   send_from(tab, "School", [])
   solve_barn_puzzle(elsewhere)
-  tab.store(:local, games_key, elsewhere.stored(:local, games_key), is_heard: false)
+  miss_saves(tab, elsewhere)
   wait_until_gran_can_be_asked()
   tab.click(question)
   expect tab.count(css(".entry")) == 3 and answer(tab).is_empty() and tab.is_visible(warning)

@@ -1,9 +1,9 @@
-import json
 import test_tabs { BrowserTab, css, open_blank_tab, open_tab, wait }
 import ./playing {
-  barn_picking, barn_puzzle, click_each, diary_page, open_with_ten_begun, pick_by_the_barn,
-  pick_too_few, pips, question, send_from, solve_barn_puzzle, warning,
+  barn_picking, barn_puzzle, click_each, diary_page, pick_by_the_barn, pick_too_few, pips, question,
+  send_from, solve_barn_puzzle, warning,
 }
+import ./stored { miss_saves, open_with, store_games, stored_games, stored_shelf, ten_begun }
 
 with test_tabs
 
@@ -115,12 +115,11 @@ test "a game that's been played outlasts ten new puzzles" {
 }
 
 fn kept_puzzles(tab: BrowserTab) -> List<Size> {
-  text = tab.stored(:local, "the-long-way-home") else panic("nothing is kept")
-  json.decode<Shelf>(text).games.map(saved => saved.puzzle)
+  stored_shelf(tab).games.map(saved => saved.puzzle)
 }
 
 test "a full village drops its finished game, and then the one that was just dealt" {
-  tab = open_with_ten_begun()
+  tab = open_with(ten_begun(), "/")
   playing.deal_again(tab)
   dealt = kept_puzzles(tab)[0]
   expect kept_puzzles(tab)[1..] == [0, 3, 5, 7, 10, 12, 13, 16, 17]
@@ -132,13 +131,13 @@ test "a full village drops its finished game, and then the one that was just dea
 }
 
 test "a game that's only opened, by its link, is no longer the oldest" {
-  tab = open_with_ten_begun()
+  tab = open_with(ten_begun(), "/")
   tab.visit("/?village=1&puzzle=17")
   expect kept_puzzles(tab) == [17, 0, 3, 5, 7, 10, 12, 13, 1, 16]
 }
 
 test "leaving a game that isn't begun costs no begun one, though another tab has dropped it" {
-  (tab, other) = (open_with_ten_begun(), open_blank_tab())
+  (tab, other) = (open_with(ten_begun(), "/"), open_blank_tab())
   tab.visit("/?village=1&puzzle=71")
   other.visit(barn_puzzle)
   send_from(other, "School", [])
@@ -196,23 +195,17 @@ test "another tab that neither watches nor picks changes nothing here, whatever 
 test "a game isn't wiped when another tab, which has forgotten it, starts the same puzzle" {
   (one, other) = (open_tab(barn_puzzle), open_tab("/?village=1&puzzle=71"))
   solve_barn_puzzle(one)
-  other.store(:local, "the-long-way-home", none)
+  store_games(other, none)
   other.visit(barn_puzzle)
   expect one.count(css(".entry")) == 3 and other.count(css(".entry")) == 3
 }
 
-// A tab that's frozen doesn't hear what the others save.
 test "a tab that's behind can't undo a picking, and takes up the finished game" {
   elsewhere = open_tab(barn_puzzle, browser: "elsewhere")
   pick_too_few(elsewhere)
 
   tab = open_tab(barn_puzzle)
-  tab.store(
-    :local,
-    "the-long-way-home",
-    elsewhere.stored(:local, "the-long-way-home"),
-    is_heard: false,
-  )
+  miss_saves(tab, elsewhere)
   moves: List<List<Str>> = [
     ["Send her home"],
     ["Ask Gran"],
@@ -228,9 +221,9 @@ test "a tab that's behind can't undo a picking, and takes up the finished game" 
 test "a tab that's ahead keeps its game when it finds a save that it had missed" {
   tab = open_tab(barn_puzzle)
   tab.click("Ask Gran")
-  early = tab.stored(:local, "the-long-way-home")
+  early = stored_games(tab)
   send_from(tab, "School", [])
-  tab.store(:local, "the-long-way-home", early, is_heard: false)
+  store_games(tab, early, is_heard: false)
   send_from(tab, "Barn", ["Home–Oak"])
   tab.reload()
   expect tab.count(css(".entry")) == 2 and tab.texts(css(".hidings b")) == ["6"]
@@ -332,7 +325,7 @@ const old_shelf = `{"games":[`
 
 test "old saves in the larger villages come back as they were played" {
   tab = open_blank_tab()
-  tab.store(:local, "the-long-way-home", old_shelf)
+  store_games(tab, old_shelf)
   tab.visit("/")
   expect tab.texts(css(".entry b"))
     == ["School → Church → Dovecote → Mill → Home", "School → Church → Well → Oak → Mill → Home"]

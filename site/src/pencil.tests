@@ -1,29 +1,23 @@
 import test_tabs { BrowserTab, css, open_blank_tab, open_tab, role }
 import ./playing {
-  barn_puzzle, click_each, deal_again, draws, no_hunch, open_with_ten_begun, pencil_in, send_from,
-  standing,
+  barn_puzzle, click_each, deal_again, draws, no_hunch, pencil_in, send_from, standing,
+}
+import ./rules/shelf { Shelf }
+import ./stored {
+  barn_number, from_the_school, miss_saves, open_with, saved_game, store_hunches, store_shelf,
+  stored_games, stored_hunches, ten_begun,
 }
 
 with test_tabs
 
-const games_key = "the-long-way-home"
-const hunches_key = "the-long-way-home-hunches"
-
 fn has_pencil_on(tab: BrowserTab, lanes: [Str]) -> Bool { draws(tab, "hatching", lanes) }
-
-// The tab is frozen while these saves are made, so it doesn't hear of them.
-fn miss_saves(tab: BrowserTab, elsewhere: BrowserTab) {
-  for key in [games_key, hunches_key] {
-    tab.store(:local, key, elsewhere.stored(:local, key), is_heard: false)
-  }
-}
 
 test "a hunch is kept with its game, doesn't begin it, and isn't in its link" {
   set_time_limit(120s)
   tab = open_tab(barn_puzzle)
-  games = tab.stored(:local, games_key)
+  games = stored_games(tab)
   pencil_in(tab, ["3 on Barn–Oak"])
-  expect tab.stored(:local, games_key) == games
+  expect stored_games(tab) == games
   tab.reload()
   expect standing(tab) == "Your hunch fits 8 of 72 hidings." and tab.address() == barn_puzzle
   tab.click("Your games")
@@ -114,29 +108,29 @@ test "a tab that's behind can't change a hunch after the picking" {
 
 test "a game that's dropped takes its hunch with it" {
   set_time_limit(120s)
-  tab = open_with_ten_begun()
+  tab = open_with(ten_begun(), "/")
   tab.visit("/?village=1&puzzle=71")
   pencil_in(tab, ["3 on Barn–Oak"])
   deal_again(tab)
   tab.visit("/?village=1&puzzle=71")
-  expect has_pencil_on(tab, []) and tab.stored(:local, hunches_key) == `{"by_game":{}}`
+  expect has_pencil_on(tab, []) and stored_hunches(tab) == `{"by_game":{}}`
 }
 
 test "a hunch stays in its tab when another drops the game, and is saved with the next move" {
   set_time_limit(120s)
-  (tab, other) = (open_with_ten_begun(), open_blank_tab())
+  (tab, other) = (open_with(ten_begun(), "/"), open_blank_tab())
   tab.visit("/?village=1&puzzle=71")
   pencil_in(tab, ["3 on Barn–Oak"])
   other.visit(barn_puzzle)
   send_from(other, "School", [])
   expect has_pencil_on(tab, ["Barn–Oak"])
 
-  games = tab.stored(:local, games_key)
+  games = stored_games(tab)
   if each(false, true) {
     tab.click("Send her home")
   } else {
     click_each(tab, ["3 on Home–Oak", "3 on Barn–Oak"])
-    expect tab.stored(:local, games_key) == games
+    expect stored_games(tab) == games
   }
 
   tab.reload()
@@ -152,10 +146,9 @@ fn hunches_with(barn_hunch: Str) -> Text {
 
 fn open_barn_puzzle_with(hunches: Str?) -> BrowserTab {
   tab = open_blank_tab()
-  games = `{"games":[{"village":"Little Dawdle","puzzle":0},`
-    + `{"village":"Little Dawdle","puzzle":1,"plans":[{"start":6,"closed":[]}]}]}`
-  tab.store(:local, games_key, games)
-  tab.store(:local, hunches_key, hunches)
+  games = [saved_game(0, []), saved_game(barn_number, [from_the_school])]
+  store_shelf(tab, Shelf { games })
+  store_hunches(tab, hunches)
   tab.visit(barn_puzzle)
   tab
 }
@@ -235,5 +228,5 @@ test "a game goes the same way with a hunch, right or wrong, as with none" {
     expect the_game_itself(tabs[0]) == the_game_itself(tabs[1])
   }
 
-  expect tabs[0].stored(:local, games_key) == tabs[1].stored(:local, games_key)
+  expect stored_games(tabs[0]) == stored_games(tabs[1])
 }

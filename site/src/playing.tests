@@ -1,5 +1,5 @@
 // Steps and questions that the page tests share.
-import test_tabs { BrowserTab, css, open_blank_tab, wait }
+import test_tabs { BrowserTab, css, wait }
 
 // This puzzle has 3 handfuls on Barn–Oak and 2 on Barn–School, and Gran needs 3 afternoons for it.
 pub const barn_puzzle = "/?village=1&code=b0668449"
@@ -80,22 +80,4 @@ pub fn click_each(tab: BrowserTab, labels: [Str]) {
 pub fn deal_again(tab: BrowserTab) {
   tab.click("New puzzle")
   if tab.is_visible("Start afresh") { tab.click("Start afresh") }
-}
-
-// Little Dawdle is full, with puzzle 0 as its latest game and 17 as its oldest. The third oldest is
-// the barn puzzle, which won three rosettes, and the others have had one afternoon each.
-pub fn open_with_ten_begun() -> BrowserTab {
-  games = [0, 3, 5, 7, 10, 12, 13, 1, 16, 17].map(puzzle => {
-    first =
-      `{"village":"Little Dawdle","puzzle":` + "{puzzle}" + `,"plans":[{"start":6,"closed":[]}`
-    won =
-      `,{"start":0,"closed":[7]},{"start":6,"closed":[0,11]}],"walk":{"start":6,"route":[2,0,7]}}`
-    first + if puzzle == 1 { won } else { "]}" }
-  })
-
-  tab = open_blank_tab()
-  shelf = `{"games":[` + games.join(",") + `],"best":{"Little Dawdle":3}}`
-  tab.store(:local, "the-long-way-home", shelf)
-  tab.visit("/")
-  tab
 }

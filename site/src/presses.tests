@@ -4,13 +4,11 @@ import ./playing {
   answer, barn_puzzle, pick_by_the_barn, question, send_from, wait_until_gran_can_be_asked,
 }
 import ./screens { middle, with_finger, with_mouse }
+import ./stored { stored_shelf }
 
 with test_tabs
 
-fn was_helped(tab: BrowserTab) -> Bool {
-  shelf = tab.stored(:local, "the-long-way-home") else panic("nothing is kept")
-  shelf.contains(`"was_helped":true`)
-}
+fn was_helped(tab: BrowserTab) -> Bool { stored_shelf(tab).games.any(saved => saved.was_helped) }
 
 test "pressing Skip to the end half a second late costs no rosette" {
   set_time_limit(120s)

@@ -2,6 +2,7 @@ import test_tabs { BrowserTab, css, open_tab }
 import ../playing {
   barn_puzzle, click_each, draws, forks, pencil_in, pick_by_the_barn, send_from, standing,
 }
+import ../stored { barn_shelf, from_the_school, store_shelf }
 
 with test_tabs
 
@@ -72,9 +73,7 @@ test "after a reload, the next afternoon starts from the last one's plan" {
 
 test "planning stops when another tab spends the last afternoon" {
   tab = open_tab(barn_puzzle)
-  plans = List.filled(7, `{"start":6,"closed":[]}`).join(",")
-  shelf = `{"games":[{"village":"Little Dawdle","puzzle":1,"plans":[` + plans + "]}]}"
-  tab.store(:local, "the-long-way-home", shelf)
+  store_shelf(tab, barn_shelf(List.filled(7, from_the_school)))
   expect tab.texts(css(".today button")) == ["Go picking", "What would Gran have tried?"]
 }
 

@@ -1,5 +1,6 @@
-import test_tabs { css, open_blank_tab, open_tab, wait }
+import test_tabs { css, open_tab, wait }
 import ../playing { barn_puzzle, click_each, draws, pips, send_from }
+import ../stored { barn_shelf, from_the_school, open_with }
 
 with test_tabs
 
@@ -115,15 +116,7 @@ test "an old page shows its own day, and a change there starts from its plan" {
 }
 
 test "when the afternoons run out, all that's left is to go picking" {
-  tab = open_blank_tab()
-  plan = `{"start":6,"closed":[]}`
-  plans = List.filled(6, plan).join(",")
-  tab.store(
-    :local,
-    "the-long-way-home",
-    `{"games":[{"village":"Little Dawdle","puzzle":1,"plans":[` + plans + "]}]}",
-  )
-  tab.visit("/")
+  tab = open_with(barn_shelf(List.filled(6, from_the_school)), "/")
   tab.click("Next afternoon")
   expect tab.is_visible("Afternoon 7 of 7")
   send_from(tab, "Barn", ["Home–Oak"])

@@ -1,7 +1,7 @@
-import test_tabs { BrowserTab, css, open_blank_tab, open_tab, wait }
-import ../playing {
-  barn_puzzle, click_each, deal_again, open_with_ten_begun, send_from, solve_barn_puzzle,
-}
+import test_tabs { BrowserTab, css, open_tab, wait }
+import ../playing { barn_puzzle, click_each, deal_again, send_from, solve_barn_puzzle }
+import ../rules/shelf { Shelf }
+import ../stored { from_nowhere, miss_saves, open_with, saved_game, ten_begun }
 
 with test_tabs
 
@@ -77,7 +77,7 @@ test "after thirty new puzzles, the game that was played is the last of ten" {
 }
 
 test "a row gives its own game's rosettes, and another village's games aren't listed" {
-  tab = open_with_ten_begun()
+  tab = open_with(ten_begun(), "/")
   expect list_games(tab)[7] == "Finished, with 3 rosettes"
   tab.click(row(8))
   expect tab.is_visible("Jam for tea!")
@@ -116,17 +116,13 @@ test "a row follows another tab's moves, and opens on those that the list missed
   other.close()
   elsewhere = open_tab(barn_puzzle, browser: "elsewhere")
   solve_barn_puzzle(elsewhere)
-  further = elsewhere.stored(:local, "the-long-way-home")
-  tab.store(:local, "the-long-way-home", further, is_heard: false)
+  miss_saves(tab, elsewhere)
   tab.click(row(2))
   expect tab.count(css(".entry")) == 3
 }
 
 test "a damaged save is listed, but can't be opened" {
-  tab = open_blank_tab()
-  damaged = `{"games":[{"village":"Little Dawdle","puzzle":3,"plans":[{"start":99,"closed":[]}]}]}`
-  tab.store(:local, "the-long-way-home", damaged)
-  tab.visit(barn_puzzle)
+  tab = open_with(Shelf { games: [saved_game(3, [from_nowhere])] }, barn_puzzle)
   expect list_games(tab)[1] == "This game's save is damaged" and tab.is_disabled(row(2))
 }
 
@@ -148,7 +144,7 @@ test "a game can be opened with the keys alone" {
 }
 
 test "on a phone, a full list fits, and a finger opens its last game" {
-  tab = open_with_ten_begun()
+  tab = open_with(ten_begun(), "/")
   tab.resize(360, 740)
   tab.tap("Your games")
   wait_for_saves_to_play_back()

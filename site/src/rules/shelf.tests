@@ -13,6 +13,11 @@ test "a game comes back as it was saved" {
   expect saved_form(game) == finished and game.picking?.handfuls == 3
 }
 
+test "a save may leave out the moves that it doesn't have, and the best results" {
+  expect json.decode<Shelf>(`{"games":[{"village":"Little Dawdle","puzzle":0}]}`)
+    == Shelf { games: [SavedGame { village: "Little Dawdle", puzzle: 0 }] }
+}
+
 test "a save that breaks the rules is refused" {
   shut_in = SavedPlan { start: 0, closed: lanes(["Home–Mill", "Home–Oak", "Home–Pond"]) }
   expect restore(SavedGame { ..finished, plans: [shut_in] }) is none
