@@ -1,6 +1,6 @@
 import test_tabs { BrowserTab, css, open_tab, wait }
 import ./playing { barn_puzzle, click_each }
-import ./screens { with_finger, with_mouse }
+import ./screens { Pointer, small_phone, with_finger, with_mouse }
 
 with test_tabs
 
@@ -130,8 +130,8 @@ test "the goal gives each village's patches and basket" {
 }
 
 test "the largest village fits a phone" {
-  tab = open_tab("/?village=3")
-  tab.resize(360, 740)
+  set_time_limit(120s)
+  tab = small_phone(each(Pointer.all)).open("/?village=3")
   click_each(tab, ["Home–Inn", "Hives", "Lanes"])
   expect closed_gates(tab) == 1 and not tab.overflows_horizontally(css("html"))
 }

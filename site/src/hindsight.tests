@@ -1,9 +1,10 @@
 // What Gran would have tried, as the diary shows it.
-import test_tabs { BrowserTab, css, open_blank_tab, open_tab }
+import test_tabs { BrowserTab, css, open_tab }
 import ./playing {
   answer, barn_puzzle, click_each, diary_page, draws, pencil_in, pick_by_the_barn, question,
   send_from, solve_barn_puzzle, standing, wait_until_gran_can_be_asked, warning,
 }
+import ./screens { small_phone, with_mouse }
 import ./stored {
   barn_shelf, barn_solution, miss_saves, open_with, saved_plan, store_games, stored_games,
 }
@@ -105,10 +106,7 @@ test "her answer goes by the notebook, and not by where the berries are" {
 
 test "she can be asked by a finger in the largest village, and her answer fits a phone" {
   set_time_limit(120s)
-  tab = open_blank_tab()
-  tab.add_touch_screen()
-  tab.resize(360, 740)
-  tab.visit("/?village=3&code=e2dbb154")
+  tab = small_phone(:finger).open("/?village=3&code=e2dbb154")
   send_from(tab, "School", [])
   expect not tab.overflows_horizontally(css("html"))
   click_each(tab, ["Go picking", "Orchard", "Home", "Set out", "Chance it"])
@@ -122,8 +120,7 @@ test "she can be asked by a finger in the largest village, and her answer fits a
 }
 
 test "her answer leaves room to turn the diary's pages in a short window" {
-  tab = open_tab(barn_puzzle)
-  tab.resize(1280, 600)
+  tab = with_mouse(1280, 600).open(barn_puzzle)
   solve_barn_puzzle(tab)
   pencil_in(tab, ["3 on Barn–Oak", "Diary"])
   expect ask_on(tab, 1) == first_answer

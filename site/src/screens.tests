@@ -7,10 +7,18 @@ pub data Screen { width: Int, height: Int, pointer: Pointer }
 pub fn with_mouse(width: Int, height: Int) -> Screen { Screen { width, height, pointer: :mouse } }
 pub fn with_finger(width: Int, height: Int) -> Screen { Screen { width, height, pointer: :finger } }
 
-pub fn Screen.open(self, address: Str) -> BrowserTab {
+// The page's controls are larger for a finger, so what has to fit a phone is tried with both.
+pub fn small_phone(pointer: Pointer) -> Screen { Screen { width: 360, height: 740, pointer } }
+
+pub fn Screen.open_blank(self) -> BrowserTab {
   tab = open_blank_tab()
   if @pointer == :finger { tab.add_touch_screen() }
   tab.resize(@width, @height)
+  tab
+}
+
+pub fn Screen.open(self, address: Str) -> BrowserTab {
+  tab = @open_blank()
   tab.visit(address)
   tab
 }

@@ -1,6 +1,6 @@
 import test_tabs { BoundingBox, css, open_tab }
 import ../playing { barn_puzzle, forks, pencil_in, send_from }
-import ../screens { middle }
+import ../screens { Pointer, middle, small_phone }
 
 with test_tabs
 
@@ -43,8 +43,7 @@ test "in the largest village, every place but Home is marked at first" {
 test "on a phone, no place's mark touches a name or a sign" {
   set_time_limit(120s)
   (village, guess) = each((1, "2 on Barn–Oak"), (2, "2 on Barn–Forge"), (3, "5 on Barn–Hives"))
-  tab = open_tab("/?village={village}")
-  tab.resize(360, 740)
+  tab = small_phone(each(Pointer.all)).open("/?village={village}")
   pencil_in(tab, [guess])  // That widens the marks.
   mark = tab.bounding_box(css("[aria-label=School] .fork"))
   school = middle(tab.bounding_box(css("[aria-label=School] .green")))

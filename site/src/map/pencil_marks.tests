@@ -1,6 +1,7 @@
 import test_tabs { css, open_tab }
 import ../playing { barn_puzzle, draws, pencil_in }
 import ../rules/levels { levels }
+import ../screens { Pointer, small_phone }
 
 with test_tabs
 
@@ -19,8 +20,7 @@ test "on a phone, no lane's pencil tag touches a name or a sign, or leaves the m
   set_time_limit(120s)
   village = each(1, 2, 3)
   level = levels[village - 1]
-  tab = open_tab("/?village={village}")
-  tab.resize(360, 740)
+  tab = small_phone(each(Pointer.all)).open("/?village={village}")
   tab.click("Patches")
   var crowded = List<Text>()
   for id, lane in level.village.lanes {

@@ -2,6 +2,7 @@ import test_tabs { BrowserTab, css, open_tab }
 import ../playing {
   barn_puzzle, click_each, diary_page, no_hunch, pencil_in, pick_by_the_barn, send_from, standing,
 }
+import ../screens { Pointer, small_phone }
 
 with test_tabs
 
@@ -113,8 +114,7 @@ test "the ending says whether the hunch was right, and then it can't be changed"
 
 test "the largest village's lists fit a phone" {
   set_time_limit(120s)
-  tab = open_tab("/?village=3&code=e2dbb154")
-  tab.resize(360, 740)
+  tab = small_phone(each(Pointer.all)).open("/?village=3&code=e2dbb154")
   tab.click("Patches")
   expect listed(tab, 5).size == 15 and listed(tab, 5).all(row => row.ends_with(" 3,840"))
   tab.click("5 on Barn–Hives")

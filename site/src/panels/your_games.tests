@@ -1,7 +1,8 @@
 import test_tabs { BrowserTab, css, open_tab, wait }
 import ../playing { barn_puzzle, click_each, deal_again, send_from, solve_barn_puzzle }
 import ../rules/shelf { Shelf }
-import ../stored { from_nowhere, miss_saves, open_with, saved_game, ten_begun }
+import ../screens { Pointer, small_phone }
+import ../stored { from_nowhere, miss_saves, open_with, saved_game, store_shelf, ten_begun }
 
 with test_tabs
 
@@ -144,12 +145,13 @@ test "a game can be opened with the keys alone" {
 }
 
 test "on a phone, a full list fits, and a finger opens its last game" {
-  tab = open_with(ten_begun(), "/")
-  tab.resize(360, 740)
+  phone = small_phone(each(Pointer.all))
+  tab = phone.open_blank()
+  store_shelf(tab, ten_begun())
+  tab.visit("/")
   tab.tap("Your games")
   wait_for_saves_to_play_back()
-  box = tab.bounding_box(css("dialog"))
-  expect box.x >= 0.0 and box.x + box.width <= 360.0 and box.y + box.height <= 740.0
+  expect phone.shows_all_of(tab.bounding_box(css("dialog")))
   expect not tab.overflows_horizontally(css("html, dialog"))
   tab.tap(row(10))
   expect tab.address() == open_tab("/?village=1&puzzle=17", browser: "friend").address()
