@@ -3,6 +3,7 @@
 // two pages' HTML. A page test can't do that, since it has to name each attribute that it reads.
 import assert from "node:assert/strict"
 import { withChromium } from "./support/chromium.mjs"
+import { openGame } from "./support/screens.mjs"
 
 // These are the pairs in site/src/secrecy.tests. The hunch is right in just the first of each.
 const pairs = [
@@ -11,21 +12,23 @@ const pairs = [
   { village: 3, puzzles: [1234, 57586], hunch: "5 on Barn–Hives", walk: ["Pond", "Oak", "Orchard", "Home"] },
 ]
 
+const keptGame = ".games li:nth-child(2) button"
+const forecastWays = ".forecast button"
+
 // The game is seen in Your games as the open one and as a kept one, before and after it's begun.
 function pressesBeforePicking(hunch, walk) {
   return [
-    "Your games", "Close", "New puzzle", "Your games", "the kept game",
+    "Your games", "Close", "New puzzle", "Your games", keptGame,
     "How to play", "Got it", "Lanes", "Diary", "Barn", "Home", "Patches", hunch,
     "Ask Gran", "Send her home", "Your games", "Close", "Skip to the end", "Lanes",
     "Next afternoon", "Patches", "Ask Gran", "Send her home", "Skip to the end", "What would Gran have tried?",
-    "Your games", "Close", "New puzzle", "Start afresh", "Your games", "the kept game",
-    "Next afternoon", "Ask Gran", "Diary", "the forecast's ways", "Close",
+    "Your games", "Close", "New puzzle", "Start afresh", "Your games", keptGame,
+    "Next afternoon", "Ask Gran", "Diary", forecastWays, "Close",
     "Patches", "Go picking", ...walk, "Set out",
   ]
 }
 
-// Both pages draw the same random numbers, so that even their ids have to match. Every frame has the
-// same time, so she stays at her start until the walk is skipped.
+// Both pages draw the same random numbers, so that even their ids have to match.
 function removeChance() {
   let state = 1
   const next = () => state = state * 48271 % 2147483647
@@ -36,33 +39,16 @@ function removeChance() {
   }
 
   crypto.randomUUID = () => `00000000-0000-4000-8000-${String(next()).padStart(12, "0")}`
-  window.requestAnimationFrame = callback => setTimeout(callback, 16, 0)
-  window.cancelAnimationFrame = clearTimeout
 }
 
-function press(label) {
-  const unlabeled = {
-    "the kept game": ".games li:nth-child(2) button",
-    "the forecast's ways": ".forecast button",
-  }
-
-  const within = document.querySelector("dialog[open]") ?? document
-  const control = label in unlabeled
-    ? within.querySelector(unlabeled[label])
-    : [...within.querySelectorAll("button, [role=button]")]
-      .find(control => (control.ariaLabel ?? control.textContent.trim()) === label)
-  if (!control) throw Error(`there's no "${label}" to press`)
-  control.dispatchEvent(new MouseEvent("click", { bubbles: true }))
-}
-
-// Waits until the page is drawn, isn't waiting for a save to play back or for time to pass, and has
-// stopped changing.
+// Waits until the page isn't waiting for a save to play back or for time to pass, and has stopped
+// changing.
 async function settledHtml() {
   for (let before, tries = 0; tries < 600; tries++) {
     await new Promise(resolve => setTimeout(resolve, 100))
     const html = document.documentElement.outerHTML
     const isWaiting = html.includes("Reading the diary") || document.querySelector(".waiting")
-    if (html === before && document.querySelector(".map") && !isWaiting) return html
+    if (html === before && !isWaiting) return html
     before = html
   }
 
@@ -77,15 +63,15 @@ async function firstDifference(pages) {
 
 await withChromium(process.env.SITE, async open => {
   await Promise.all(pairs.map(async ({ village, puzzles, hunch, walk }) => {
-    const pages = await Promise.all(puzzles.map(puzzle => open(`/?village=${village}&puzzle=${puzzle}`, removeChance)))
+    const pages = await Promise.all(puzzles.map(puzzle => openGame(open, `/?village=${village}&puzzle=${puzzle}`, removeChance)))
     for (const label of [null, ...pressesBeforePicking(hunch, walk)]) {
-      if (label) await Promise.all(pages.map(page => page.run(press, label)))
+      if (label) await Promise.all(pages.map(page => page.press(label)))
       const difference = await firstDifference(pages)
       assert(!difference, `In village ${village}, after ${label ?? "loading"}, the pages differ:\n${difference}`)
     }
 
     // The picking gives it away, which shows that a difference would have been seen.
-    await Promise.all(pages.map(page => page.run(press, "Chance it")))
+    await Promise.all(pages.map(page => page.press("Chance it")))
     assert(await firstDifference(pages), `In village ${village}, the pages are the same after the picking.`)
   }))
 })

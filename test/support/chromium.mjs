@@ -40,9 +40,9 @@ function connect(chromium) {
   })
 }
 
-// Calls `work` with `open(address, prepare)`, which opens a page in a browser that has nothing saved,
-// and runs `prepare` there before the page's own script. That page's `run(f, ...args)` calls f in
-// it, and its `send(method, params)` sends it a command of the DevTools protocol.
+// Calls `work` with `open(address, preparations)`, which opens a page in a browser that has nothing
+// saved, and runs those functions there before the page's own script. That page's `run(f, ...args)`
+// calls f in it, and its `send(method, params)` sends it a command of the DevTools protocol.
 export async function withChromium(site, work) {
   const server = await serve(site)
   const profile = await mkdtemp(join(tmpdir(), "long-way-home-"))
@@ -53,12 +53,13 @@ export async function withChromium(site, work) {
   })
   const send = connect(chromium)
 
-  async function open(address, prepare) {
+  async function open(address, preparations) {
     const { browserContextId } = await send("Target.createBrowserContext")
     const { targetId } = await send("Target.createTarget", { url: "about:blank", browserContextId })
     const { sessionId } = await send("Target.attachToTarget", { targetId, flatten: true })
     await send("Page.enable", {}, sessionId)
-    await send("Page.addScriptToEvaluateOnNewDocument", { source: `(${prepare})()` }, sessionId)
+    const source = preparations.map(prepare => `(${prepare})()`).join(";")
+    await send("Page.addScriptToEvaluateOnNewDocument", { source }, sessionId)
     await send("Page.navigate", { url: `http://127.0.0.1:${server.address().port}${address}` }, sessionId)
     async function run(f, ...args) {
       const expression = `(${f})(...${JSON.stringify(args)})`

@@ -1,4 +1,4 @@
-// Playing the built page on screens of many sizes. A page test can't set the browser's text size.
+// Playing the built page, on screens of many sizes. A page test can't set the browser's text size.
 
 export const barnPuzzle = "/?village=1&code=b0668449"
 
@@ -22,11 +22,13 @@ function prepare() {
   window.requestAnimationFrame = callback => requestFrame(() => callback(0))
   window.drawn = () => new Promise(resolve => requestFrame(() => setTimeout(resolve)))
 
-  // A target is a control's label, or a selector that begins with a dot.
+  // A target is a control's label, or a selector that begins with a dot. Nothing behind an open
+  // dialog can be found, since a player couldn't press it.
   window.target = name => {
+    const within = document.querySelector("dialog[open]") ?? document
     const found = name.startsWith(".")
-      ? document.querySelector(name)
-      : [...document.querySelectorAll("button, [role=button]")]
+      ? within.querySelector(name)
+      : [...within.querySelectorAll("button, [role=button]")]
         .find(control => (control.ariaLabel ?? control.textContent.trim()) === name)
     if (!found) throw Error(`there's no "${name}"`)
     return found
@@ -44,8 +46,9 @@ function prepare() {
   }
 }
 
-export async function openGame(open, address) {
-  const page = await open(address, prepare)
+// Each of `preparations` runs in the page, before its own script.
+export async function openGame(open, address, ...preparations) {
+  const page = await open(address, [prepare, ...preparations])
   for (let tries = 0; !await page.run(() => !!document.querySelector(".map")).catch(() => false); tries++) {
     if (tries === 600) throw Error("the page was never drawn")
     await new Promise(resolve => setTimeout(resolve, 100))
