@@ -1,8 +1,8 @@
 // What Gran would have tried, as the diary shows it.
 import test_tabs { BrowserTab, css, open_tab }
 import ./playing {
-  answer, barn_puzzle, click_each, diary_page, draws, pencil_in, pick_by_the_barn, question,
-  send_from, solve_barn_puzzle, standing, wait_until_gran_can_be_asked, warning,
+  answer, barn_puzzle, click_each, diary_page, draws, pencil_in, pick_by_the_barn, pick_too_few,
+  question, send_from, solve_barn_puzzle, standing, wait_until_gran_can_be_asked, warning,
 }
 import ./screens { small_phone, with_mouse }
 import ./stored {
@@ -245,4 +245,35 @@ test "a tab that has missed an afternoon catches up, and gets no advice for free
   wait_until_gran_can_be_asked()
   tab.click(question)
   expect tab.count(css(".entry")) == 3 and answer(tab).is_empty() and tab.is_visible(warning)
+}
+
+test "another tab's picking shows the ending here too, and takes her answer and the warning away" {
+  tab = open_tab(barn_puzzle)
+  send_from(tab, "School", [])
+  send_from(tab, "Barn", ["Home–Oak"])
+  other = open_tab(barn_puzzle)
+  expect ask_on(tab, 1) == first_answer
+  pick_too_few(other)
+  expect tab.is_visible("Tansy keeps her secret")
+  expect tab.is_visible("You picked 3 handfuls, and needed 5.")
+  expect tab.is_visible("You watched for 2 afternoons, with Gran's help. Gran alone needs 3.")
+
+  tab.click(diary_page(1))
+  expect tab.is_visible(question) and answer(tab).is_empty() and not tab.is_visible(warning)
+}
+
+test "after a reload, she can be asked with no wait" {
+  tab = open_tab(barn_puzzle)
+  send_from(tab, "School", [])
+  tab.reload()
+  tab.click(question)
+  expect answer(tab) == first_answer
+}
+
+test "turning to the page that's already open ends the wait" {
+  tab = open_tab(barn_puzzle)
+  send_from(tab, "School", [])
+  expect tab.count(css(".waiting")) == 1
+  tab.click(diary_page(1))
+  expect tab.count(css(".waiting")) == 0
 }

@@ -237,6 +237,21 @@ test "a guess that's being asked about is dropped if another tab finishes first"
   expect one.is_visible("You picked 3 handfuls, and needed 5.")
 }
 
+test "an afternoon that couldn't be saved is lost on a reload, unless a later one is saved" {
+  tab = open_tab(barn_puzzle)
+  send_from(tab, "School", [])
+  tab.set_storage_full(true)
+  send_from(tab, "Barn", ["Home–Oak"])
+  expect tab.is_visible("Your changes couldn't be saved on this device.")
+  expect tab.texts(css(".hidings b")) == ["6"]
+
+  tab.set_storage_full(false)
+  (plays_on, afternoons, hidings) = each((false, 1, "20"), (true, 3, "1"))
+  if plays_on { send_from(tab, "School", ["Barn–Oak", "Pond–School"]) }
+  tab.reload()
+  expect tab.count(css(".entry")) == afternoons and tab.texts(css(".hidings b")) == [hidings]
+}
+
 test "a link that makes no sense still opens a game" {
   tab = open_tab(each("/?village=0", "/?village=9&puzzle=x", "/?puzzle=72", "/?puzzle=-1"))
   expect tab.is_visible("Afternoon 1 of 7")

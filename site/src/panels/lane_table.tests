@@ -1,5 +1,5 @@
 import test_tabs { css, open_tab }
-import ../playing { barn_puzzle, pips, send_from }
+import ../playing { barn_puzzle, click_each, pips, send_from }
 
 with test_tabs
 
@@ -21,6 +21,16 @@ test "the table has each hedged lane's limits, with the likeliest first" {
     "Mill–Pond | 4–6 of 6 | 0–2 | 15%",
     "Oak–Pond | 2–4 of 4 | 0–2 | 10%",
     "Pond–School | 6 of 6 | 0 | 0%",
+  ]
+}
+
+test "the table can be sorted by lane" {
+  tab = open_tab(barn_puzzle)
+  send_from(tab, "School", [])
+  click_each(tab, ["Lanes", "Lane"])
+  expect tab.texts(css("tbody tr > :first-child")) == [
+    "Barn–Oak", "Barn–Pond", "Barn–School", "Church–Mill", "Home–Mill", "Home–Oak", "Mill–Pond",
+    "Oak–Pond", "Pond–School",
   ]
 }
 

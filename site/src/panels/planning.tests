@@ -2,6 +2,7 @@ import test_tabs { BrowserTab, css, open_tab }
 import ../playing {
   barn_puzzle, click_each, draws, forks, pencil_in, pick_by_the_barn, send_from, standing,
 }
+import ../screens { with_finger }
 import ../stored { barn_shelf, from_the_school, store_shelf }
 
 with test_tabs
@@ -11,6 +12,29 @@ test "gates that are being set up outlast a look at the diary" {
   send_from(tab, "School", [])
   click_each(tab, ["Mill", "Home–Mill", "Oak–Pond", css(".entry"), "Next afternoon"])
   expect tab.texts(css(".setup span")) == ["From the Mill, with 2 of 3 gates closed"]
+}
+
+test "Ask Gran sets up her plan and says so, until the next press" {
+  tab = open_tab(barn_puzzle)
+  tab.click("Ask Gran")
+  expect tab.texts(css(".notice")) == ["“Try it like this, dear,” says Gran."]
+  for pressed in ["School", "Barn–Oak", "Pond–School"] {
+    expect tab.attribute(pressed, "aria-pressed") == "true"
+  }
+
+  expect tab.count(css(".lane.closed")) == 2
+  tab.click("Mill")
+  expect tab.texts(css(".notice")) == [""]
+  expect tab.texts(css(".setup span")) == ["From the Mill, with 2 of 3 gates closed"]
+}
+
+test "unlike a refusal, what she says doesn't scroll the page" {
+  screen = with_finger(320, 568)
+  tab = screen.open(barn_puzzle)
+  tab.tap("Lanes")
+  tab.tap("Ask Gran")
+  expect tab.has_text(css(".notice"), "says Gran")
+  expect not screen.shows_all_of(tab.bounding_box(css(".notice")))
 }
 
 test "a walk that's half drawn outlasts a move in another tab" {

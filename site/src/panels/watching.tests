@@ -53,6 +53,16 @@ test "so do the table, the berries in the hedges, the gold rings and the way tha
   expect draws(tab, "passed-up", ["Barn–Pond"])
 }
 
+test "while she walks, the heading has that afternoon, and she has a remark for it" {
+  tab = open_tab(barn_puzzle)
+  tab.click("Send her home")
+  expect tab.texts(css(".today h2, .remark"))
+    == ["Afternoon 1 of 7", "“Blackberries? What blackberries?”"]
+  click_each(tab, ["Skip to the end", "Barn", "Home–Oak", "Send her home"])
+  expect tab.texts(css(".today h2, .remark"))
+    == ["Afternoon 2 of 7", "“I just like the view from this way.”"]
+}
+
 test "she's home at once for someone who has asked for less motion" {
   tab = open_tab(barn_puzzle)
   tab.set_reduced_motion(true)

@@ -2,7 +2,9 @@ import test_tabs { BrowserTab, css, open_tab, wait }
 import ../playing { barn_puzzle, click_each, deal_again, send_from, solve_barn_puzzle }
 import ../rules/shelf { Shelf }
 import ../screens { Pointer, small_phone }
-import ../stored { from_nowhere, miss_saves, open_with, saved_game, store_shelf, ten_begun }
+import ../stored {
+  barn_shelf, from_nowhere, miss_saves, open_with, saved_game, store_shelf, ten_begun,
+}
 
 with test_tabs
 
@@ -125,6 +127,32 @@ test "a row follows another tab's moves, and opens on those that the list missed
 test "a damaged save is listed, but can't be opened" {
   tab = open_with(Shelf { games: [saved_game(3, [from_nowhere])] }, barn_puzzle)
   expect list_games(tab)[1] == "This game's save is damaged" and tab.is_disabled(row(2))
+}
+
+test "a damaged game's link begins it again in its place, and the village's best result stays" {
+  var shelf = barn_shelf([from_nowhere])
+  shelf.best["Little Dawdle"] = 2
+  tab = open_with(shelf, barn_puzzle)
+  expect tab.is_visible("Afternoon 1 of 7") and tab.texts(css(".hidings b")) == ["72"]
+  expect tab.texts(css(".notice")) == [""]
+
+  send_from(tab, "School", [])
+  tab.reload()
+  expect list_games(tab) == ["1 of 7 afternoons, 20 hidings left Open now"]
+  expect tab.attribute("Little Dawdle", "aria-description") == "2 of 3 rosettes won"
+}
+
+test "a win in the last village leads to a new puzzle there, and stays in the list" {
+  set_time_limit(120s)
+  tab = open_tab("/?village=3&code=4adbd4a7")
+  click_each(tab, ["Go picking", "Well", "Pond", "Oak", "Orchard", "Home", "Set out", "Chance it"])
+  expect tab.is_visible("A lucky basketful!") and tab.count(css(".won")) == 1
+  expect tab.has_text(css(".report"), "You picked 12 handfuls")
+  expect tab.texts(css(".today .primary")) == ["Play again"]
+
+  tab.click("Play again")
+  expect tab.is_visible("Afternoon 1 of 12") and tab.texts(css(".hidings b")) == ["57,600"]
+  expect list_games(tab) == ["Not begun Open now", "Finished, with 1 rosette"]
 }
 
 test "New puzzle says that the game stays in the list" {
