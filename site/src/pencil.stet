@@ -1,5 +1,4 @@
 // The open game's hunch, and what follows from it.
-import ./library
 import ./outing
 import ./play
 import ./rules/hunch { Hunch }
@@ -8,6 +7,7 @@ import ./rules/picking { Prospect }
 import ./rules/standing { Standing, standing_after, standing_now }
 import ./rules/trial { Trial, trials }
 import ./rules/village { LaneId }
+import ./saves
 
 pub var hunch = Hunch()
 
@@ -47,15 +47,13 @@ pub fn press(patch: Handfuls, lane: LaneId) { change_to(@hunch.toggled(patch, la
 pub fn rub_out_all() { change_to(Hunch()) }
 
 fn change_to(take changed: Hunch) {
-  library.look_again()  // This tab may have missed another's picking.
+  saves.look_again()  // This tab may have missed another's picking.
   if not @can_change { return }
-  library.keep_hunch(changed)
+  saves.keep_hunch(changed)
   @hunch = changed
 }
 
-pub fn begin() { @hunch = library.kept_hunch() else Hunch() }
+pub fn begin() { @hunch = saves.kept_hunch() else Hunch() }
 
-// Takes up another tab's change. If that tab has only dropped this game, the hunch stays.
-pub fn catch_up() {
-  if library.kept_hunch() is some(latest) { @hunch = latest }
-}
+// The new one is already saved, by the tab that changed it.
+pub fn replace_hunch(take latest: Hunch) { @hunch = latest }

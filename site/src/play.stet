@@ -9,6 +9,7 @@ import ./rules/notebook { Notebook }
 import ./rules/picking { Walk }
 import ./rules/plan { Plan }
 import ./rules/village { LaneId, PlaceId }
+import ./saves
 import ./words
 
 const milliseconds_a_lane = 850.0
@@ -84,7 +85,7 @@ pub fn begin(take next: Game) {
 }
 
 // Takes up another tab's version of this game. The plan and the walk are this tab's own, and stay.
-pub fn catch_up(take further: Game) {
+pub fn carry_on_with(take further: Game) {
   can_carry_on = match @stage {
     :planning => further.can_watch()
     :picking => further.picking is none
@@ -165,7 +166,7 @@ pub fn ask_gran() {
     @game.ask_gran() else return tell("Gran can't think of anything that would tell you more.")
 
   @notice = "“Try it like this, dear,” says Gran."
-  library.keep(@game)
+  saves.keep(@game)
 }
 
 pub fn ask_gran_about_page() {
@@ -173,7 +174,7 @@ pub fn ask_gran_about_page() {
   if @gran_answer is not none { return }
   was_helped = @game.was_helped
   @gran_answer = @game.ask_gran_about(day)
-  if @game.was_helped != was_helped { library.keep(@game) }
+  if @game.was_helped != was_helped { saves.keep(@game) }
 }
 
 pub fn send_her_home() {
@@ -183,7 +184,7 @@ pub fn send_her_home() {
   enter(:walking)
   Window.scroll_into_view("map")
   if Window.matches_media("(prefers-reduced-motion: reduce)") { arrive() }
-  library.keep(@game)
+  saves.keep(@game)
 }
 
 task walk_home {
@@ -221,5 +222,5 @@ pub fn go_picking() {
 pub fn pick(walk: Walk) {
   @game.pick(walk)
   enter(:finished)
-  library.keep(@game)
+  saves.keep(@game)
 }

@@ -2,12 +2,12 @@
 import browser
 import icons { Icon }
 import widgets/toasts
+import ../address
 import ../library
 import ../map/basket { Basket }
 import ../outing
 import ../pencil
 import ../play
-import ../rules/levels { levels }
 import ../rules/rosettes { Rosette }
 import ../words
 
@@ -42,7 +42,7 @@ pub view Ending() {
     }
   </ul>
   <div class="actions">
-    if levels.get(library.village_number) is some(next) and not @won.is_empty() {
+    if play.level.next() is some(next) and not @won.is_empty() {
       <button class="primary" on.click={library.visit(next)}>"On to {next.name}"</button>
     } else {
       <button class="primary" on.click={library.deal_again()}>"Play again"</button>
@@ -53,7 +53,7 @@ pub view Ending() {
 
 fn copy_link() {
   folder = window.location.origin + window.location.pathname
-  link = "{folder}{library.link}"
+  link = "{folder}{address.link}"
   if await Clipboard.write(link) {
     toasts.show("A link to this puzzle is copied.", kind: :success)
   } else {

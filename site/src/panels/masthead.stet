@@ -3,6 +3,7 @@ import icons { Icon }
 import ../library
 import ../play
 import ../rules/levels { levels }
+import ../saves
 import ./help { Help }
 import ./your_games { YourGames }
 
@@ -14,7 +15,7 @@ pub view Masthead() {
     <h1>"The Long Way Home"</h1>
     <div class="segmented" role="group" aria-label="Village">
       for level in levels key level.name {
-        best = library.best_rosettes.get(level.name) else 0
+        best = saves.shelf.best.get(level.name) else 0
         <button
           aria-label={level.name}
           aria-description="{best} of 3 rosettes won"

@@ -3,6 +3,7 @@ import icons { Icon }
 import widgets/dialog
 import ../library
 import ../play
+import ../playback
 import ../rules/progress { Progress, progress }
 import ../rules/shelf { SavedGame }
 import ../words
@@ -39,12 +40,12 @@ pub view YourGames(on.close) {
 }
 
 view KeptGame(saved: SavedGame, on.press) {
-  live known = library.known_progress(saved)
+  live known = playback.known_progress(saved)
 
   task find_out {
     restart on saved
 
-    library.work_out_progress(saved)
+    playback.work_out_progress(saved)
   }
 
   <button class="plain" disabled={@known == :damaged} on.click={on.press()}>

@@ -44,6 +44,14 @@ pub fn Level.lane_name(self, id: LaneId) -> Text {
 
 pub const levels: List<Level> = [little_dawdle(), amblewick(), long_tarrying()]
 
+// Where it is in `levels`, counting from 0.
+pub fn Level.position(self) -> Size {
+  levels.find_where(level => level.name == @name) else panic("every level is listed")
+}
+
+// The next larger village, if there is one.
+pub fn Level.next(self) -> Level? { levels.get(@position() + 1) }
+
 fn little_dawdle() -> Level {
   places = [
     at(:barn, 125, 470), at(:church, 420, 115), at(:home, 775, 500), at(:mill, 745, 175),

@@ -12,3 +12,7 @@ test "the patches differ in size, and together they're enough for the basket" {
   expect Set.of(level.patches).size == level.patches.size
   expect level.patches.sum() >= level.basket
 }
+
+test "each village but the largest has a next one" {
+  expect levels.map(level => level.next()?.name) == ["Amblewick", "Long Tarrying", none]
+}
