@@ -1,5 +1,6 @@
 // The page's address, which names a village and a puzzle, as in ?village=2&code=f75b068a.
 import router
+import ./notice
 import ./play
 import ./rules/codes { code_of, number_of }
 import ./rules/levels { Level, levels }
@@ -35,7 +36,7 @@ task name_first_game {
   is_link = router.query("code") is not none or router.query("puzzle") is not none
   is_followed = linked_level() is some(level) and linked_puzzle(level) == play.game.puzzle.number
   if is_link and not is_followed {
-    play.tell("That link doesn't lead to a puzzle, so here's another.")
+    notice.explain("That link doesn't lead to a puzzle, so here's another.")
   }
 
   name_open_game()

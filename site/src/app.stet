@@ -3,6 +3,7 @@ import widgets/dialog
 import widgets/toasts
 import widgets/tooltips
 import ./map/village_map { VillageMap }
+import ./notice
 import ./panels/ending { Ending }
 import ./panels/masthead { Masthead }
 import ./panels/notebook_sheet { NotebookSheet }
@@ -23,7 +24,7 @@ view Page() {
       <div class="board">
         <div class="caption">
           <Goal/>
-          <p id="notice" class="notice" role="status">{play.notice}</p>
+          <p id="notice" class="notice" role="status">{notice.text}</p>
         </div>
         <div id="map" class="frame" on.pointerdown={@scrolled = window.scroll_y}><VillageMap/></div>
       </div>

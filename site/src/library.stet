@@ -1,6 +1,7 @@
 // Which game opens first, and switching to another.
 import widgets/dialog
 import ./address
+import ./notice
 import ./other_tabs
 import ./play
 import ./rules/game { Game }
@@ -71,7 +72,7 @@ pub live other_games =
   saves.shelf.games_in(play.level).filter(saved => saved.puzzle != play.game.puzzle.number)
 
 pub fn reopen(saved: SavedGame) {
-  game = restore(saved) else return play.tell("That game's save is damaged.")
+  game = restore(saved) else return notice.explain("That game's save is damaged.")
   switch_to(() => game)
   other_tabs.settle_game()  // The list may have missed another tab's save.
 }

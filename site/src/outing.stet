@@ -1,5 +1,6 @@
 // The picking walk, while the player is still drawing it.
 import widgets/dialog
+import ./notice
 import ./play
 import ./rules/picking { Walk, walks_home }
 import ./rules/village { LaneId, PlaceId }
@@ -21,7 +22,7 @@ pub live better_walk: Walk? = match play.game.picking {
 }
 
 pub fn choose_place(place: PlaceId) {
-  play.tell("")
+  notice.clear()
   so_far = @walk else {
     @walk = Walk(place)
     return
@@ -32,15 +33,15 @@ pub fn choose_place(place: PlaceId) {
   } else if so_far.route.is_empty() {
     @walk = Walk(place)
   } else if place != so_far.end() {
-    play.tell(words.misstep(play.level, so_far, :not_from_here))
+    notice.explain(words.misstep(play.level, so_far, :not_from_here))
   }
 }
 
 // Going back along the last lane takes that step back.
 pub fn choose_lane(lane: LaneId) {
-  play.tell("")
+  notice.clear()
   var changed = @walk else {
-    play.tell("Choose a place to start from first.")
+    notice.explain("Choose a place to start from first.")
     return
   }
 
@@ -48,7 +49,7 @@ pub fn choose_lane(lane: LaneId) {
     changed.step_back()
   } else {
     changed.step(play.level, lane) catch misstep {
-      play.tell(words.misstep(play.level, changed, misstep))
+      notice.explain(words.misstep(play.level, changed, misstep))
     }
   }
 
@@ -56,7 +57,7 @@ pub fn choose_lane(lane: LaneId) {
 }
 
 pub fn step_back() {
-  play.tell("")
+  notice.clear()
   var changed = @walk else return
   if changed.route.is_empty() { return clear() }
   changed.step_back()

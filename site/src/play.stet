@@ -1,5 +1,6 @@
 // The page's state, and all that a player can do to it.
 import ./library
+import ./notice
 import ./outing
 import ./pencil
 import ./rules/forecast { forecasts }
@@ -28,9 +29,6 @@ var stride = 0.0
 
 // While this is true, a press may still be meant for Skip to the end.
 pub var is_just_home = false
-
-// A word on the last thing that the player tried, such as why it didn't happen.
-pub var notice = ""
 
 // What Gran would have tried on the diary page that's shown. It's none until she's asked there.
 pub var gran_answer: Hindsight? = none
@@ -79,7 +77,6 @@ pub fn begin(take next: Game) {
   @plan = first_plan(next)
   enter(first_stage(next))
   @game = next
-  @gran_answer = none
   outing.clear()
   pencil.begin()
 }
@@ -93,7 +90,6 @@ pub fn carry_on_with(take further: Game) {
   }
 
   if not can_carry_on { enter(first_stage(further)) }
-  if further.diary != @game.diary { @gran_answer = none }
   @game = further
 }
 
@@ -109,23 +105,19 @@ fn first_plan(opened: Game) -> Plan {
   Plan(opened.level.village, school, []) catch _ { panic("a village is all in one piece") }
 }
 
+// Leaves whatever is shown, even for the same stage of another game or another tab's diary.
 fn enter(next: Stage) {
-  if next != @stage { @gran_answer = none }
   @is_just_home = @stage == :walking and next is :looking_back(_)
   @stage = next
-  @notice = ""
-}
-
-pub fn tell(message: Str) {
-  @notice = message
-  if not message.is_empty() { Window.scroll_into_view("notice") }
+  @gran_answer = none
+  notice.clear()
 }
 
 // A change on the map starts from the plan that it shows. It's none if there's none to change.
 fn plan_on_map() -> Plan? {
   if @stage == :walking or @game.picking is not none { return none }
   if not @game.can_watch() {
-    tell("There are no afternoons left.")
+    notice.explain("There are no afternoons left.")
     return none
   }
 
@@ -143,14 +135,17 @@ pub fn plan_next_afternoon() {
 
 pub fn choose_place(place: PlaceId) {
   var changed = plan_on_map() else return
-  if place == @level.village.home { return tell("She has to start somewhere other than home.") }
+  if place == @level.village.home {
+    return notice.explain("She has to start somewhere other than home.")
+  }
+
   changed.move_start(place)
   set_up(changed)
 }
 
 pub fn choose_lane(lane: LaneId) {
   var changed = plan_on_map() else return
-  changed.swing_gate(lane) catch refusal { return tell(words.refusal(@level, refusal)) }
+  changed.swing_gate(lane) catch refusal { return notice.explain(words.refusal(@level, refusal)) }
   set_up(changed)
 }
 
@@ -162,10 +157,10 @@ pub fn open_all_gates() {
 
 pub fn ask_gran() {
   if @stage != :planning { return }
-  @plan =
-    @game.ask_gran() else return tell("Gran can't think of anything that would tell you more.")
+  @plan = @game.ask_gran()
+    else return notice.explain("Gran can't think of anything that would tell you more.")
 
-  @notice = "“Try it like this, dear,” says Gran."
+  notice.remark("“Try it like this, dear,” says Gran.")
   saves.keep(@game)
 }
 
@@ -213,7 +208,13 @@ task wait_out_late_presses {
 
 pub fn arrive() { look_back(@game.diary.size - 1) }
 
-pub fn look_back(day: Size) { enter(:looking_back(day)) }
+pub fn look_back(day: Size) {
+  if @stage != :looking_back(day) { return enter(:looking_back(day)) }
+
+  // That page is open already, so Gran's answer stays.
+  @is_just_home = false
+  notice.clear()
+}
 
 pub fn go_picking() {
   enter(if @game.picking is none { :picking } else { :finished })
