@@ -1,4 +1,4 @@
-// A word on the last thing that the player tried. It shows above the map, until the next move.
+// A word on the last thing that the player tried. It shows above the map.
 
 pub var text = ""
 

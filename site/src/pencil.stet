@@ -4,10 +4,11 @@ import ./play
 import ./rules/hunch { Hunch }
 import ./rules/levels { Handfuls }
 import ./rules/picking { Prospect }
-import ./rules/standing { Standing, standing_after, standing_now }
+import ./rules/standing { Standing }
 import ./rules/trial { Trial, trials }
 import ./rules/village { LaneId }
 import ./saves
+import ./shown
 
 pub var hunch = Hunch()
 
@@ -18,10 +19,8 @@ pub live can_change = play.game.picking is none
 // It follows the page that's shown, and is none if nothing is pencilled.
 pub live standing: Standing? = if @hunch.is_empty() {
   none
-} else if play.days_shown is some(days) {
-  standing_after(play.game, @hunch, days)
 } else {
-  standing_now(play.game, @hunch)
+  shown.page.standing(play.game, @hunch)
 }
 
 // There's one for each place, while the next afternoon is planned and the hunch is still open.

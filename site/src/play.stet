@@ -1,16 +1,17 @@
-// The page's state, and all that a player can do to it.
+// The open game, the stage that the player is in, and the moves that change them. The picking walk
+// is drawn in outing.stet, and the hunch is pencilled in pencil.stet.
 import ./library
 import ./notice
 import ./outing
 import ./pencil
 import ./rules/forecast { forecasts }
-import ./rules/game { Afternoon, Findings, Game }
+import ./rules/game { Game }
 import ./rules/hindsight { Hindsight }
-import ./rules/notebook { Notebook }
 import ./rules/picking { Walk }
 import ./rules/plan { Plan }
 import ./rules/village { LaneId, PlaceId }
 import ./saves
+import ./shown
 import ./words
 
 const milliseconds_a_lane = 850.0
@@ -40,38 +41,8 @@ pub live ways = @ways_from[@plan.start]
 // An afternoon that could teach nothing isn't allowed to be wasted.
 pub live can_send = @stage == :planning and @game.can_watch() and @ways.size > 1
 
-pub live afternoon: Afternoon? = match @stage {
-  :walking => @game.diary.last()
-  :looking_back(day) => @game.diary.get(day)
-  else => none
-}
-
-// The game knows her whole route as she sets off, but the notebook waits until she's home.
-pub live days_written = if @stage == :walking { @game.diary.size - 1 } else { @game.diary.size }
-
-pub live lanes_walked = if @stage == :walking {
-  @stride
-} else {
-  F64(@afternoon?.route.size else 0)
-}
-
-pub live findings: Findings = match @afternoon {
-  some(shown) => if @stage == :walking { shown.before } else { shown.after }
-  none => @game.picking?.revealed(@level.village) else @game.findings
-}
-
-// How many afternoons a page of the diary goes by. It's none if no such page is shown.
-pub live days_shown: Size? = match @stage {
-  :walking => @days_written
-  :looking_back(day) => day + 1
-  else => none
-}
-
-// The hidings behind `findings`.
-pub live notebook: Notebook = match @days_shown {
-  some(days) => @game.notebook_after(days)
-  none => @game.picking?.notebook() else @game.notebook
-}
+live route_length = F64(shown.afternoon?.route.size else 0)
+pub live lanes_walked = if @stage == :walking { @stride } else { @route_length }
 
 pub fn begin(take next: Game) {
   @plan = first_plan(next)
@@ -121,7 +92,7 @@ fn plan_on_map() -> Plan? {
     return none
   }
 
-  @afternoon?.plan else @plan
+  shown.afternoon?.plan else @plan
 }
 
 fn set_up(take changed: Plan) {
@@ -185,9 +156,8 @@ pub fn send_her_home() {
 task walk_home {
   run while @stage == :walking
 
-  lane_count = F64(@afternoon?.route.size else 0)
   var last_frame = await Window.next_frame()
-  while @stride < lane_count {
+  while @stride < @route_length {
     now = await Window.next_frame()
 
     // A hidden tab gets no frames, so a long gap counts as a short one.

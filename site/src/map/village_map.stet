@@ -4,6 +4,7 @@ import ../pencil
 import ../play
 import ../rules/detour { narrowed_lanes }
 import ../rules/village { LaneId, PlaceId, Route }
+import ../shown
 import ./basket { BasketDrawing }
 import ./brambles { Brambles }
 import ./geometry { doorstep_of, height, point_along, width }
@@ -27,7 +28,7 @@ live is_picking = play.stage == :picking
 // The walk that was taken, or else the one that's being drawn.
 live walk = if play.game.picking is some(picking) { some(picking.walk) } else { outing.walk }
 
-live marks = if play.afternoon is some(afternoon) {
+live marks = if shown.afternoon is some(afternoon) {
   narrowed: List<LaneId> = if @is_walking { [] } else { narrowed_lanes(afternoon) }
   Marks { start: afternoon.plan.start, closed: afternoon.plan.closed, narrowed }
 } else if play.stage == :planning {
@@ -58,7 +59,7 @@ pub view VillageMap() {
 }
 
 view Routes() {
-  if play.afternoon is some(afternoon) {
+  if shown.afternoon is some(afternoon) {
     if not @is_walking {
       <PassedUp level={play.level} afternoon={afternoon}/>
     }
@@ -78,7 +79,7 @@ view Routes() {
 
 // Once the secret is out, the berries show on the diary's old pages too.
 view KnownBerries() {
-  live known = play.game.picking?.revealed(play.level.village) else play.findings
+  live known = play.game.picking?.revealed(play.level.village) else shown.findings
 
   for id, lane in play.level.village.lanes key id {
     <Brambles level={play.level} lane={id} handfuls={@known.limits[id].fewest_handfuls(lane)}/>
@@ -86,12 +87,12 @@ view KnownBerries() {
 }
 
 view Markers() {
-  for id, limits in play.findings.limits key id {
+  for id, limits in shown.findings.limits key id {
     <LaneMarker
       level={play.level}
       id={id}
       limits={limits}
-      percent_chance={play.findings.percent_chance(id)}
+      percent_chance={shown.findings.percent_chance(id)}
       is_pressed={@marks.closed.has(id) or @marks.picked.has(id)}
       is_closed={@marks.closed.has(id)}
       is_narrowed={@marks.narrowed.has(id)}
@@ -116,7 +117,7 @@ fn fork_at(place: PlaceId) -> Fork? {
 
 // That's Tansy in the afternoons, and the player's basket on picking day.
 view Walker() {
-  if play.afternoon is some(afternoon) {
+  if shown.afternoon is some(afternoon) {
     <Tansy
       at={point_along(play.level, afternoon.plan.start, afternoon.route, play.lanes_walked)}
       is_walking={@is_walking}

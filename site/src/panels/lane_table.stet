@@ -5,6 +5,7 @@ import ../play
 import ../rules/game { Findings }
 import ../rules/levels { Level }
 import ../rules/village { LaneId }
+import ../shown
 import ../words
 
 data LaneRow { name: Text, minutes: Int, low: Int, high: Int, fewest: Int, most: Int, chance: Int }
@@ -25,7 +26,7 @@ fn row_for(level: Level, findings: Findings, id: LaneId) -> LaneRow {
 
 pub view LaneTable() {
   live hedged = play.level.village.lane_ids().filter(id => not play.level.village.lanes[id].is_road)
-  live rows = @hedged.map(id => row_for(play.level, play.findings, id))
+  live rows = @hedged.map(id => row_for(play.level, shown.findings, id))
   live columns = [
     data_table.column("name", "Lane"),
     data_table.column("low", "Feels"),

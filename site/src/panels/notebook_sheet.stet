@@ -3,6 +3,7 @@ import widgets/tabs
 import ../pencil
 import ../play
 import ../rules/game { Afternoon }
+import ../shown
 import ../words
 import ./help { Key }
 import ./lane_table { LaneTable }
@@ -21,7 +22,7 @@ pub view NotebookSheet() {
     <header>
       <h2>"Notebook"</h2>
       <p class="hidings">
-        <b>{play.findings.hidings_left.with_commas()}</b> if play.findings.hidings_left == 1 {
+        <b>{shown.findings.hidings_left.with_commas()}</b> if shown.findings.hidings_left == 1 {
           " hiding is possible"
         } else {
           " hidings are possible"
@@ -49,7 +50,7 @@ pub view NotebookSheet() {
 }
 
 view Diary() {
-  if play.days_written == 0 {
+  if shown.days_written == 0 {
     <p class="blank">
       "A "
       <i>"hiding"</i>
@@ -58,7 +59,7 @@ view Diary() {
     <Key/>
   }
   <ol class="diary">
-    for day in reverse 0..play.days_written {
+    for day in reverse 0..shown.days_written {
       afternoon = play.game.diary.get(day) else continue
       <li><Entry day={day} afternoon={afternoon}/></li>
     }

@@ -3,6 +3,7 @@ import icons { Icon }
 import ../pencil
 import ../play
 import ../rules/levels { Handfuls }
+import ../shown
 import ../words
 
 pub view PatchLists() {
@@ -13,7 +14,7 @@ pub view PatchLists() {
 }
 
 view PatchList(patch: Handfuls) {
-  live spots = pencil.hunch.spots(play.level, play.notebook, patch)
+  live spots = pencil.hunch.spots(play.level, shown.notebook, patch)
 
   // A pencilled lane that no hiding has goes when it's pressed, and then this takes the focus.
   <section class="patch" data-patch={patch} tabindex="-1">

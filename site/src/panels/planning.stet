@@ -5,6 +5,7 @@ import ../pencil
 import ../play
 import ../rules/forecast { Way }
 import ../rules/plan { most_gates }
+import ../shown
 import ../words
 import ./picking_day { GoPicking, KnowsEnough }
 
@@ -89,7 +90,7 @@ view Ways(on.close) {
 }
 
 fn described(at: Size, way: Way) -> Text {
-  share = "{way.hidings.with_commas()} of {play.findings.hidings_left.with_commas()} hidings"
+  share = "{way.hidings.with_commas()} of {shown.findings.hidings_left.with_commas()} hidings"
   line = "{words.route(play.level, play.plan.start, way.route)}, in {share}"
   trial = pencil.trial else return line
   "{line}. Your hunch fits {trial.fitting[at].with_commas()} of the {way.hidings.with_commas()}."

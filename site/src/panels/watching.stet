@@ -1,6 +1,7 @@
 // An afternoon as it happens, and as it's remembered.
 import ../outing
 import ../play
+import ../shown
 import ../words
 import ./picking_day { GoPicking, KnowsEnough }
 
@@ -21,7 +22,7 @@ const remarks: List<Text> = [
 ]
 
 pub view Walking() {
-  live remark = remarks[play.days_written % remarks.size]
+  live remark = remarks[shown.days_written % remarks.size]
 
   <h2>"Afternoon {play.game.diary.size} of {play.level.afternoons}"</h2>
   <p class="remark">"“{@remark}”"</p>
@@ -30,7 +31,7 @@ pub view Walking() {
 }
 
 pub view LookingBack(day: Size) {
-  afternoon = play.afternoon else return
+  afternoon = shown.afternoon else return
 
   <h2>"Afternoon {day + 1}: {words.headline(afternoon).lower_ascii()}"</h2>
   <div class="report">

@@ -4,17 +4,13 @@ import widgets/dialog
 import ../library
 import ../play
 import ../playback
-import ../rules/progress { Progress, progress }
+import ../rules/progress { progress }
 import ../rules/shelf { SavedGame }
+import ../shown
 import ../words
 
 pub view YourGames(on.close) {
-  // The notebook waits until she's home, and so does this.
-  live open_progress: Progress = if play.stage == :walking {
-    :under_way(play.game.diary.size, play.findings.hidings_left)
-  } else {
-    progress(play.game)
-  }
+  live open_progress = progress(play.game, shown.days_written)
 
   fn choose(saved: SavedGame) {
     library.reopen(saved)

@@ -150,6 +150,14 @@ pub fn Game.notebook_after(self, days: Size) -> read Notebook {
   if days == @diary.size { @notebook } else { @earlier_notebooks[days] }
 }
 
+// What the notebook said after this many afternoons.
+pub fn Game.findings_after(self, days: Size) -> read Findings {
+  require days <= @diary.size
+  claim sums_up(result, @level.village, @notebook_after(days).hidings)
+
+  if days == @diary.size { @findings } else { @diary[days].before }
+}
+
 // Spends an afternoon seeing which way she goes.
 pub fn Game.watch(edit self, plan: Plan) {
   require @can_watch() and plan.village == @level.village

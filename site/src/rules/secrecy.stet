@@ -26,7 +26,7 @@ pub proof fn keeps_her_secret(one: Game, other: Game, plan: Plan, walk: Walk) {
     == gran.suggest(other.level.village, other.notebook)
   claim walk.prospect(one.level, one.notebook) == walk.prospect(other.level, other.notebook)
   claim if one.picking is none and other.picking is none and one.was_helped == other.was_helped {
-    progress(one) == progress(other)
+    every days in 0..=one.diary.size { progress(one, days) == progress(other, days) }
   }
 
   // The same ways leave the same hidings on each day, and those can be summed up in only one way.
