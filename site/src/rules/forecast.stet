@@ -125,14 +125,6 @@ proof fn stays_counted(
   }
 }
 
-pub fn tally(edit ways: List<Way>, take route: Route) {
-  if ways.find_where(way => way.route == route) is some(at) {
-    ways[at].hidings += 1
-  } else {
-    ways.push(Way { route, hidings: 1 })
-  }
-}
-
 // Each hiding has only one route, and that's listed, so none of them has a route that isn't.
 pub proof fn unlisted_is_new(
   ways: [Way],

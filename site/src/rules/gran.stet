@@ -1,11 +1,9 @@
 // Gran suggests an afternoon's plan. She reads only the notebook, as the player does, and looks for
 // a plan that splits its hidings evenly between several ways home.
 import random
-import ./forecast { Way, tally }
-import ./hidings { Hiding }
+import ./forecast { Way, forecasts }
 import ./notebook { Notebook }
 import ./plan { Plan, most_gates }
-import ./routes { Survey }
 import ./village { LaneId, Village }
 
 // These keep her quick. With few hidings left, she has time to try every set of gates.
@@ -28,7 +26,7 @@ pub fn suggest(village: Village, notebook: Notebook) -> Plan? {
   var best: Plan? = none, least_confusion = sample.size * sample.size
   for gates in gate_sets {
     var plan = Plan(village, village.home, gates) catch _ { continue }
-    for start, ways in ways_from_each_place(plan, sample) {
+    for start, ways in forecasts(plan, sample) {
       if confusion(ways) >= least_confusion { continue }
       least_confusion = confusion(ways)
       plan.move_start(start)
@@ -41,18 +39,6 @@ pub fn suggest(village: Village, notebook: Notebook) -> Plan? {
 
 // How many pairs of hidings would send her the same way, and so couldn't be told apart.
 fn confusion(ways: [Way]) -> Int { ways.sum(way => way.hidings * way.hidings) }
-
-fn ways_from_each_place(plan: Plan, hidings: [Hiding]) -> List<List<Way>> {
-  var ways = List.filled(plan.village.place_count, List<Way>())
-  for hiding in hidings {
-    survey = Survey(plan.village, hiding, plan.closed)
-    for start in 0..plan.village.place_count {
-      tally(edit ways[start], survey.route_from(start) else panic("a plan cuts no place off"))
-    }
-  }
-
-  ways
-}
 
 fn all_gate_sets(lane_count: Size) -> List<List<LaneId>> {
   var sets: List<List<LaneId>> = [[]]

@@ -1,6 +1,6 @@
 import ./dawdle { dawdle, hiding_with }
 import ./forecast { forecasts }
-import ./hidings { all_hidings }
+import ./hidings { Hiding, all_hidings }
 
 expect all_gate_sets(12).size == 1 + 12 + 66 + 220
 

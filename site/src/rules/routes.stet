@@ -56,6 +56,7 @@ fn Survey.walk_downhill(self, start: PlaceId) -> Route {
 }
 
 // The first of the lanes that begin a cheapest route from here, which is how she breaks ties.
+// `Exits` has the same for all places at once, and says why both are needed.
 fn Survey.best_exit(self, place: PlaceId) -> LaneId {
   proved require place < @distances.size and place != @village.home
   proved require @distances[place] is not none
@@ -73,6 +74,10 @@ fn Survey.best_exit(self, place: PlaceId) -> LaneId {
 
 // The lane by which she leaves each place. With these, routes from every place can be tried against
 // one survey for little more than the cost of finding one.
+//
+// It chooses her lane a second time, for speed. A forecast wants every place's, and one pass over
+// the lanes gives them all. The notebook wants only those along one route, and crosses out a fifth
+// slower if it finds the rest too. Both ways are proved to give the lane that `is_best_exit` does.
 pub type Exits { pub readonly survey: read Survey, lanes: List<LaneId?> }
   claim @lanes.size == @survey.village.place_count
   claim every place, exit in @lanes {
