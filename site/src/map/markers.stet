@@ -21,7 +21,6 @@ pub view LaneMarker(
   live path = curve(level, id).path()
   live fewest = limits.fewest_handfuls(@lane)
   live most = limits.most_handfuls(@lane)
-  live berries = if @most == 0 { "no berries" } else { "{words.span(@fewest, @most)} handfuls" }
 
   // The signpost is the button, but a press anywhere along the lane counts.
   <g class="lane" role="presentation" class.closed={is_closed} on.click={on.press()}>
@@ -33,7 +32,7 @@ pub view LaneMarker(
         role="button"
         tabindex="0"
         aria-label={level.lane_name(id)}
-        aria-description="{words.minutes(@lane.minutes)}, {@berries}"
+        aria-description={words.sign(@lane.minutes, @fewest, @most)}
         aria-pressed={is_pressed}
         on.keydown.enter={on.press()}
         on.keydown.space.prevent={on.press()}
@@ -96,11 +95,6 @@ pub view Pips(fewest: Int, most: Int, percent_chance: Int) {
 // A place from which she could go more than one way, and whether that would settle an open hunch.
 pub data Fork { ways: Size, settling: Settling? = none }
 
-fn Fork.description(self) -> Text {
-  settling = @settling else return "{@ways} ways"
-  "{@ways} ways, {settling.word} settle your hunch"
-}
-
 pub view ForkMark(fork: Fork) {
   if fork.settling is some(settling) {
     <rect class="fork-board {settling.name}" x="-22" y="-10" width="44" height="20" rx="5"/>
@@ -130,7 +124,7 @@ pub view PlaceMarker(level: Level, id: PlaceId, is_start: Bool, fork: Fork?, on.
     role="button"
     tabindex="0"
     aria-label={@landmark.label}
-    aria-description={fork.map(found => found.description())}
+    aria-description={fork.map(found => words.fork(found.ways, found.settling))}
     aria-pressed={is_start}
     on.click={on.press()}
     on.keydown.enter={on.press()}

@@ -22,13 +22,9 @@ pub view Ending() {
     <div class="report">
       <p>{words.haul(play.level, picking)}</p>
       if outing.better_walk is some(better) {
-        <p>"{words.route(play.level, better.start(), better.route)} would have filled it."</p>
+        <p>{words.better_walk(play.level, better)}</p>
       }
-      if pencil.standing is some(standing) {
-        <p>
-          if standing == :certain { "Your hunch was right." } else { "Your hunch was wrong." }
-        </p>
-      }
+      if pencil.standing is some(standing) { <p>{words.hunch_verdict(standing)}</p> }
       <p class="muted">{words.pace(play.game)}</p>
     </div>
   </div>

@@ -67,8 +67,6 @@ view Diary() {
 }
 
 view Entry(day: Size, afternoon: Afternoon) {
-  live closed = afternoon.plan.closed.map(lane => play.level.lane_name(lane))
-
   <button
     class="plain entry"
     aria-pressed={play.stage == :looking_back(day)}
@@ -77,11 +75,7 @@ view Entry(day: Size, afternoon: Afternoon) {
     <span class="day">{day + 1}</span>
     <span class="lines">
       <b>{words.route(play.level, afternoon.plan.start, afternoon.route)}</b>
-      <small>
-        "{words.headline(afternoon)}, with "
-        if @closed.is_empty() { "no gates" } else { {words.listed(@closed)} }
-        " closed"
-      </small>
+      <small>{words.diary_line(play.level, afternoon)}</small>
     </span>
   </button>
 }

@@ -10,7 +10,7 @@ import ../words
 import ./picking_day { GoPicking, KnowsEnough }
 
 pub view Planning() {
-  <h2>"Afternoon {play.game.diary.size + 1} of {play.level.afternoons}"</h2>
+  <h2>{words.afternoon_ahead(play.level, shown.days_written)}</h2>
   <p class="muted">"Choose a place for Tansy to start from, and lanes to close."</p>
   <p class="setup">
     <span>
@@ -90,8 +90,6 @@ view Ways(on.close) {
 }
 
 fn described(at: Size, way: Way) -> Text {
-  share = "{way.hidings.with_commas()} of {shown.findings.hidings_left.with_commas()} hidings"
-  line = "{words.route(play.level, play.plan.start, way.route)}, in {share}"
-  trial = pencil.trial else return line
-  "{line}. Your hunch fits {trial.fitting[at].with_commas()} of the {way.hidings.with_commas()}."
+  fitting = pencil.trial.map(trial => trial.fitting[at])
+  words.way(play.level, play.plan.start, way, shown.findings.hidings_left, fitting)
 }

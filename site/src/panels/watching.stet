@@ -24,7 +24,7 @@ const remarks: List<Text> = [
 pub view Walking() {
   live remark = remarks[shown.days_written % remarks.size]
 
-  <h2>"Afternoon {play.game.diary.size} of {play.level.afternoons}"</h2>
+  <h2>{words.afternoon_ahead(play.level, shown.days_written)}</h2>
   <p class="remark">"“{@remark}”"</p>
   <p class="muted">"says Tansy, and off she goes."</p>
   <div class="actions"><button autofocus on.click={play.arrive()}>"Skip to the end"</button></div>
@@ -33,11 +33,11 @@ pub view Walking() {
 pub view LookingBack(day: Size) {
   afternoon = shown.afternoon else return
 
-  <h2>"Afternoon {day + 1}: {words.headline(afternoon).lower_ascii()}"</h2>
+  <h2>{words.afternoon_past(afternoon, day)}</h2>
   <div class="report">
     <p class="route">{words.route(play.level, afternoon.plan.start, afternoon.route)}</p>
     <p>{words.reasoning(play.level, afternoon)}</p>
-    <p class="muted">{words.progress(afternoon)}</p>
+    <p class="muted">{words.what_was_learned(afternoon)}</p>
   </div>
   if outing.knows_enough and play.game.picking is none { <KnowsEnough/> }
   <div class="actions">

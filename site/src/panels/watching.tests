@@ -24,6 +24,12 @@ test "a detour is drawn, explained and written down" {
   expect tab.texts(css(".entry small")) == ["A detour of 3 minutes, with no gates closed"]
 }
 
+test "the diary lists my gates in the order that I closed them" {
+  tab = open_tab(barn_puzzle)
+  send_from(tab, "School", ["Pond–School", "Barn–Oak"])
+  expect tab.has_text(css(".entry small"), ", with Pond–School and Barn–Oak closed")
+}
+
 test "the notebook waits until she's home, and so does the map" {
   tab = open_tab(barn_puzzle)
   tab.click("Send her home")

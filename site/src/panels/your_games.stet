@@ -22,7 +22,7 @@ pub view YourGames(on.close) {
     <ol class="games">
       <li>
         <button class="plain" aria-current="true" on.click={on.close()}>
-          <span>{words.game_progress(play.level, @open_progress)}</span>
+          <span>{words.progress(play.level, @open_progress)}</span>
           " "
           <span class="badge primary">"Open now"</span>
         </button>
@@ -46,7 +46,7 @@ view KeptGame(saved: SavedGame, on.press) {
 
   <button class="plain" disabled={@known == :damaged} on.click={on.press()}>
     if @known is some(known) {
-      {words.game_progress(play.level, known)}
+      {words.progress(play.level, known)}
     } else {
       <span class="muted">"Reading the diary…"</span>
     }
