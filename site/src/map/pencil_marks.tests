@@ -34,3 +34,20 @@ test "on a phone, no lane's pencil tag touches a name or a sign, or leaves the m
 
   expect crowded == []
 }
+
+// For each lane in turn, whether its tag is above the milestone, to the left or to the right.
+fn tag_sides(village: Size) -> Text {
+  level = levels[village - 1]
+  level.village.lane_ids()
+    .map(id => {
+      offset = tag_offset(level, id)
+      if offset.x == 0.0 { "^" } else if offset.x < 0.0 { "<" } else { ">" }
+    })
+    .join("")
+}
+
+test tag_sides {
+  1 => "^^^^^^^^^^^^"
+  2 => "^<^^<^^<<^^^^<^^^^"
+  3 => "^^^^<^^<^^^<>^<^^>^^^^^"
+}
