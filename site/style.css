@@ -22,9 +22,19 @@ html { scrollbar-gutter: stable }  /* A scroll bar that comes or goes mustn't mo
 p, h2 { margin: 0 }
 h1, h2, h3 { font-family: var(--font-heading); color: var(--berry); letter-spacing: 0 }
 
-.page { max-width: 1560px; margin-inline: auto; padding: 12px 20px 20px; background: none; color: var(--ink) }
+.page {
+  --map-shape: var(--map-width) / var(--map-height);  /* app.stet sets these two. */
+  --side-padding: 20px;
+  --main-gap: 16px;
+  --today-height: 236px;
+  max-width: 1560px;
+  margin-inline: auto;
+  padding: 12px var(--side-padding) 20px;
+  background: none;
+  color: var(--ink);
+}
 
-main { display: grid; gap: 16px }
+main { display: grid; gap: var(--main-gap) }
 aside { display: flex; flex-direction: column; gap: 12px; min-width: 0 }
 
 .board { min-width: 0 }
@@ -32,7 +42,7 @@ aside { display: flex; flex-direction: column; gap: 12px; min-width: 0 }
 /* The map always fits the window, so that all of her walk can be seen at once. */
 .frame {
   --most-height: calc(100svh - 16px);
-  max-width: calc(var(--most-height) * 900 / 690);
+  max-width: calc(var(--most-height) * var(--map-shape));
   margin-inline: auto;
   scroll-margin: 8px;
   border-radius: 14px;
@@ -60,24 +70,34 @@ aside { display: flex; flex-direction: column; gap: 12px; min-width: 0 }
 .actions { display: flex; flex-wrap: wrap; gap: 8px; margin-top: auto }
 .actions > button:not(.primary, .ghost) { background: var(--button) }
 .actions > button:not(.primary, :disabled):hover { background: var(--rule) }
-.today { display: flex; flex-direction: column; flex: none; gap: 8px; min-height: 236px; outline: none }
+.today { display: flex; flex-direction: column; flex: none; gap: 8px; min-height: var(--today-height); outline: none }
 
 /* Side by side, the map is as large as the window's height allows. */
 @media (width >= 960px) {
-  .page { width: min(100%, max(960px, (100dvh - 128px) * 900 / 690 + 456px)) }
-  main { grid-template-columns: 1fr 400px }
+  .page {
+    --aside-width: 400px;
+    --beside-map: calc(var(--aside-width) + var(--main-gap) + 2 * var(--side-padding));
+    --above-and-below-map: 128px;  /* A line of header, two of the goal, and the space round them. */
+    width: min(100%, max(960px, (100dvh - var(--above-and-below-map)) * var(--map-shape) + var(--beside-map)));
+  }
+  main { grid-template-columns: 1fr var(--aside-width) }
   aside { min-height: 560px }
 }
 
-/* Above the afternoon, the map leaves room in the window for Skip to the end. */
+/* Above the afternoon, the map leaves room in the window for Skip to the end. That's at the foot
+   of the afternoon's sheet, and 18px more make a margin at the window's top and bottom. */
 @media (width < 960px) and (height >= 660px) {
-  .frame { --most-height: calc(100svh - 270px) }
+  .frame { --most-height: calc(100svh - var(--main-gap) - var(--today-height) - 18px) }
 }
 
 /* A phone on its side has the afternoon beside the map, and the notebook below them both. */
 @media (35em <= width < 960px) and (height < 660px) {
   .page { padding-inline: 12px }
-  main { grid-template-columns: min(55%, (100svh - 80px) * 900 / 690) minmax(0, 1fr); gap: 12px }
+  main {
+    --above-map: 80px;  /* About what the goal or a notice takes, so that it fits the window too. */
+    grid-template-columns: min(55%, (100svh - var(--above-map)) * var(--map-shape)) minmax(0, 1fr);
+    gap: 12px;
+  }
   aside { display: contents }
   .today { align-self: start }
   .notebook { grid-column: 1 / -1 }

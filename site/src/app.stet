@@ -2,6 +2,7 @@ import browser
 import widgets/dialog
 import widgets/toasts
 import widgets/tooltips
+import ./map/geometry
 import ./map/village_map { VillageMap }
 import ./notice
 import ./panels/ending { Ending }
@@ -18,7 +19,12 @@ view Page() {
   // from under the finger. So the page keeps as much as had been scrolled to.
   var scrolled = 0.0
 
-  <div class="page light" style.min-height="calc(100dvh + {@scrolled}px)">
+  <div
+    class="page light"
+    style.min-height="calc(100dvh + {@scrolled}px)"
+    style.--map-width={geometry.width}
+    style.--map-height={geometry.height}
+  >
     <Masthead/>
     <main>
       <div class="board">

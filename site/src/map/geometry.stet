@@ -21,6 +21,27 @@ pub fn position(level: Level, place: PlaceId) -> Point {
   Point { x: level.places[place].x, y: level.places[place].y }
 }
 
+// `x` and `y` are its top left corner.
+pub data Rect { x: F64, y: F64, width: F64, height: F64 }
+
+pub fn Rect.right(self) -> F64 { @x + @width }
+
+pub fn Rect.bottom(self) -> F64 { @y + @height }
+
+pub fn Rect.moved(self, step: Point) -> Rect { Rect { ..self, x: @x + step.x, y: @y + step.y } }
+
+// It grows away from the origin, as it would in a style sheet.
+pub fn Rect.scaled(self, scale: F64) -> Rect {
+  Rect { x: @x * scale, y: @y * scale, width: @width * scale, height: @height * scale }
+}
+
+// How far apart they are, across or down, whichever is more. It's negative if they overlap.
+pub fn Rect.gap_to(self, other: Rect) -> F64 {
+  across = max(other.x - @right(), @x - other.right())
+  down = max(other.y - @bottom(), @y - other.bottom())
+  max(across, down)
+}
+
 // A cubic Bézier curve.
 pub data Curve { from: Point, first_pull: Point, second_pull: Point, to: Point }
 

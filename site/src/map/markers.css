@@ -45,9 +45,7 @@ text { text-anchor: middle; font-family: var(--font-sans); font-weight: 700; fil
   .place:hover .green { fill: #fff3c4 }
 }
 
-/* The map is much smaller on a phone, so its signs take more of it. */
-@media (width < 600px), (width < 960px) and (height < 660px) {
-  .sign { scale: 1.45 }
-  .fork, .fork-pad { scale: 1.45; translate: 0 8px }
-  .name, .nameplate { scale: 1.45; translate: 0 -9px }
-}
+/* village_map.css sets these on a phone. */
+.sign, .fork, .fork-pad, .name, .nameplate { scale: var(--marker-scale, none) }
+.fork, .fork-pad { translate: var(--fork-shift, none) }
+.name, .nameplate { translate: var(--name-shift, none) }

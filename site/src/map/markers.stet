@@ -6,6 +6,7 @@ import ../rules/village { LaneId, PlaceId }
 import ../words
 import ./geometry { curve, position }
 import ./landmarks
+import ./measures { green_radius, milestone_radius, nameplate, pip_board, pip_spacing }
 
 pub view LaneMarker(
   level: Level,
@@ -50,7 +51,7 @@ pub view LaneMarker(
 }
 
 pub view Milestone(minutes: Int) {
-  <circle class="milestone" r="14"/>
+  <circle class="milestone" r={milestone_radius}/>
   <text class="minutes" y="6">{minutes}</text>
 }
 
@@ -65,28 +66,26 @@ pub view Gate(is_closed: Bool) {
   }
 }
 
-const pip_spacing = 11
-
 // A full pip is a handful that's certainly there, and a hollow one is a handful that may be.
 // The board blushes as berries get likelier.
 pub view Pips(fewest: Int, most: Int, percent_chance: Int) {
-  live left = -F64(most * pip_spacing) / 2.0
+  live board = pip_board(most)
 
   <rect
     class="pip-board"
     fill="hsl(328 88% {99.0 - 0.3 * F64(percent_chance)}%)"
-    x={@left - 3.0}
-    y="12"
-    width={most * pip_spacing + 6}
-    height="16"
+    x={@board.x}
+    y={@board.y}
+    width={@board.width}
+    height={@board.height}
     rx="8"
   />
   for pip in 0..most {
     <circle
       class="pip"
       class.certain={pip < fewest}
-      cx={@left + (F64(pip) + 0.5) * F64(pip_spacing)}
-      cy="20"
+      cx={(F64(pip) - F64(most - 1) / 2.0) * pip_spacing}
+      cy={@board.y + @board.height / 2.0}
       r="3.9"
     />
   }
@@ -116,7 +115,7 @@ view SettlingSign(settling: Settling) {
 
 pub view PlaceMarker(level: Level, id: PlaceId, is_start: Bool, fork: Fork?, on.press) {
   live landmark = level.places[id].landmark
-  live label_width = 9 * @landmark.label.size + 18
+  live plate = nameplate(@landmark)
 
   <g
     class="place"
@@ -130,9 +129,16 @@ pub view PlaceMarker(level: Level, id: PlaceId, is_start: Bool, fork: Fork?, on.
     on.keydown.enter={on.press()}
     on.keydown.space.prevent={on.press()}
   >
-    <circle class="green" r="38"/>
+    <circle class="green" r={green_radius}/>
     <g transform="translate(0 13)"><landmarks.Drawing landmark={@landmark}/></g>
-    <rect class="nameplate" x={-@label_width / 2} y="18" width={@label_width} height="22" rx="6"/>
+    <rect
+      class="nameplate"
+      x={@plate.x}
+      y={@plate.y}
+      width={@plate.width}
+      height={@plate.height}
+      rx="6"
+    />
     <text class="name" y="34">{@landmark.label}</text>
     <g transform="translate(0 -32)">
       <rect class="pad fork-pad" x="-22" y="-10" width="44" height="20"/>

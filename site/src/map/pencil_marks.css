@@ -4,6 +4,4 @@
 text { fill: var(--pencil); font-family: var(--font-sans); font-size: 17px; font-style: italic; font-weight: 700; text-anchor: middle }
 
 /* It grows as the sign does. */
-@media (width < 600px), (width < 960px) and (height < 660px) {
-  .beside-sign { scale: 1.45 }
-}
+.beside-sign { scale: var(--marker-scale, none) }

@@ -3,6 +3,7 @@ import ../rules/hunch { Pencilled }
 import ../rules/levels { Level }
 import ../rules/village { LaneId }
 import ./geometry { Point, curve, position, width }
+import ./measures { name_room, pencil_tag, phone_scale, place_room, sign_room }
 
 pub view Hatching(level: Level, lane: LaneId) {
   <path class="hatching" data-lane={level.lane_name(lane)} d={curve(level, lane).path()}/>
@@ -22,7 +23,14 @@ pub view PencilledPatch(level: Level, mark: Pencilled) {
 }
 
 pub view PencilTag(patch: Int) {
-  <rect class="pencil-tag" x="-14" y="-11" width="28" height="22" rx="3"/>
+  <rect
+    class="pencil-tag"
+    x={pencil_tag.x}
+    y={pencil_tag.y}
+    width={pencil_tag.width}
+    height={pencil_tag.height}
+    rx="3"
+  />
   <text y="6">"{patch}?"</text>
 }
 
@@ -33,11 +41,8 @@ const tag_offsets = [
   Point { x: 31.0, y: -3.0 },
 ]
 
-// The map is most crowded on a phone, where the style sheets enlarge its signs by this much.
-const phone_scale = 1.45
-const tag_half_size = Point { x: 14.0, y: 11.0 } * phone_scale
-
 // Above is best, since it leaves the gate clear. If that's taken, it goes where it has most room.
+// The room is measured as on a phone, where the map is most crowded.
 fn tag_offset(level: Level, id: LaneId) -> Point {
   sign = curve(level, id).at(0.5)
   if room_at(level, id, sign + tag_offsets[0] * phone_scale) > 0.0 { return tag_offsets[0] }
@@ -45,26 +50,18 @@ fn tag_offset(level: Level, id: LaneId) -> Point {
 }
 
 // How far a tag would be from the map's sides, any place or name, and any other lane's sign.
-fn room_at(level: Level, id: LaneId, tag: Point) -> F64 {
-  var room = min(tag.x, width - tag.x) - tag_half_size.x
+fn room_at(level: Level, id: LaneId, middle: Point) -> F64 {
+  tag = pencil_tag.scaled(phone_scale).moved(middle)
+  var room = min(tag.x, width - tag.right())
   for place in 0..level.places.size {
-    from_place = tag - position(level, place)
-    room = min(room, gap(from_place, drop: 0.0, half_width: 38.0, half_height: 45.0))
-    room = min(room, gap(from_place, drop: 33.0, half_width: 65.0, half_height: 16.0))
+    room = min(room, tag.gap_to(place_room.moved(position(level, place))))
+    room = min(room, tag.gap_to(name_room.moved(position(level, place))))
   }
 
   for other in 0..level.village.lanes.size {
     if other == id { continue }
-    from_sign = tag - curve(level, other).at(0.5)
-    room = min(room, gap(from_sign, drop: 10.0, half_width: 45.0, half_height: 31.0))
+    room = min(room, tag.gap_to(sign_room.moved(curve(level, other).at(0.5))))
   }
 
   room
-}
-
-// How far a tag at `tag` is from a box whose middle is `drop` below the origin.
-fn gap(tag: Point, drop: F64, half_width: F64, half_height: F64) -> F64 {
-  across = tag.x.abs() - half_width - tag_half_size.x
-  down = (tag.y - drop).abs() - half_height - tag_half_size.y
-  max(across, down)
 }

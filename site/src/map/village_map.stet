@@ -9,6 +9,7 @@ import ./basket { BasketDrawing }
 import ./brambles { Brambles }
 import ./geometry { doorstep_of, height, point_along, width }
 import ./markers { Fork, LaneMarker, PlaceMarker }
+import ./measures { phone_name_lift, phone_scale }
 import ./pencil_marks { Hatching, PencilledPatch }
 import ./scenery { Scenery }
 import ./tansy { Tansy }
@@ -41,6 +42,8 @@ pub view VillageMap() {
   <svg
     class="map"
     viewBox="0 0 {width} {height}"
+    style.--phone-scale={phone_scale}
+    style.--phone-name-lift={phone_name_lift}
     role="group"
     aria-label="Map of {play.level.name}"
   >
