@@ -9,6 +9,11 @@ pub view Hatching(level: Level, lane: LaneId) {
   <path class="hatching" data-lane={level.lane_name(lane)} d={curve(level, lane).path()}/>
 }
 
+// A short length of it, for the map's key.
+pub view HatchingSample() {
+  <path class="hatching-sample" d="M -32 0 h 66"/>
+}
+
 pub view PencilledPatch(level: Level, mark: Pencilled) {
   <g
     class="pencilled"

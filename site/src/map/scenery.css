@@ -16,5 +16,10 @@ path { stroke-linecap: round; stroke-linejoin: round }
 .track { fill: none; stroke: #f6e9c6; stroke-width: 13 }
 
 .curb { fill: none; stroke: #a59d90; stroke-width: 22 }
-.road { fill: none; stroke: #d3cdc1; stroke-width: 18 }
+.road, .road-sample { fill: none; stroke: #d3cdc1; stroke-width: 18 }
 .road-line { fill: none; stroke: #f6f2e8; stroke-width: 1.8; stroke-dasharray: 7 10 }
+
+/* The key's road is a little narrower, and is cut off square. */
+.sample path { stroke-linecap: butt }
+.sample .curb { stroke-width: 20 }
+.sample .road-sample { stroke-width: 16 }

@@ -55,6 +55,15 @@ view Lanes(level: Level) {
   }
 }
 
+// A short length of road, for the map's key.
+pub view RoadSample() {
+  <g class="sample">
+    <path class="curb" d="M -32 0 h 64"/>
+    <path class="road-sample" d="M -32 0 h 64"/>
+    <path class="road-line" d="M -28 0 h 60"/>
+  </g>
+}
+
 view Patterns() {
   <defs>
     <pattern id="woodland" width="70" height="56" patternUnits="userSpaceOnUse">

@@ -58,3 +58,10 @@ pub view PassedUp(level: Level, afternoon: Afternoon) {
     <path class="passed-up" data-lane={level.lane_name(id)} d={curve(level, id).path()}/>
   }
 }
+
+pub type SampledLine = dots | passed | better
+
+// A short length of one of these lines, for the map's key.
+pub view LineSample(line: SampledLine) {
+  <path class="sample {line.name}" d="M -26 0 h 54"/>
+}

@@ -6,7 +6,3 @@ ol li { margin-block: 4px }
 .key { display: grid; gap: 2px; margin: 0; padding: 0; list-style: none; font-size: .8125rem }
 .key li { display: flex; align-items: center; gap: 12px; margin: 0 }
 .key svg { flex: none; width: 62px; height: 38px }
-.line { stroke: var(--trail); stroke-linecap: round }
-.line.passed { stroke: var(--passed-up) }
-.line.better { stroke: var(--better-walk) }
-.hatched { stroke: var(--pencil); stroke-width: 30; stroke-dasharray: 1.6 6; opacity: .7 }

@@ -1,7 +1,9 @@
 // How to play, and how to read the map.
 import widgets/dialog
 import ../map/markers { Fork, ForkMark, Gate, Milestone, Pips }
-import ../map/pencil_marks { PencilTag }
+import ../map/pencil_marks { HatchingSample, PencilTag }
+import ../map/scenery { RoadSample }
+import ../map/trails { LineSample }
 import ../rules/plan { most_gates }
 
 pub view Help(on.close) {
@@ -59,15 +61,13 @@ pub view Key() {
       </g>
     </Row>
     <Row words="A road has no hedges, and so no berries. It makes a good yardstick.">
-      <path d="M -32 0 h 64" stroke="#a59d90" stroke-width="20"/>
-      <path d="M -32 0 h 64" stroke="#d3cdc1" stroke-width="16"/>
-      <path d="M -28 0 h 60" stroke="#f6f2e8" stroke-width="1.8" stroke-dasharray="7 10"/>
+      <RoadSample/>
     </Row>
     <Row words="Press a lane to close its gate, and again to open it.">
       <Gate is_closed={true}/>
     </Row>
     <Row words="You've pencilled the patch of 3 handfuls here. It's only a hunch.">
-      <path class="hatched" d="M -32 0 h 66"/><PencilTag patch={3}/>
+      <HatchingSample/><PencilTag patch={3}/>
     </Row>
     <Row words="From this place she could go 2 ways, with the gates as they stand.">
       <ForkMark fork={Fork { ways: 2 }}/>
@@ -82,13 +82,13 @@ pub view Key() {
       <ForkMark fork={Fork { ways: 2, settling: :cannot }}/>
     </Row>
     <Row words="She might come this way.">
-      <path class="line" d="M -26 0 h 54" stroke-width="7" stroke-dasharray="0 13"/>
+      <LineSample line={:dots}/>
     </Row>
     <Row words="She passed up this way, which would have been her choice with no berries.">
-      <path class="line passed" d="M -26 0 h 54" stroke-width="4.5" stroke-dasharray="9 10"/>
+      <LineSample line={:passed}/>
     </Row>
     <Row words="After a short basket, this is a walk that would have filled it.">
-      <path class="line better" d="M -26 0 h 54" stroke-width="5.5"/>
+      <LineSample line={:better}/>
     </Row>
   </ul>
 }
