@@ -22,17 +22,17 @@ live code = code_of(play.level, play.game.puzzle.number)
 // The open game's link, from the question mark on.
 pub live link: Href = "?village={@village_number}&code={@code}"
 
-live names_open_game = number_in_address("village") == @village_number
+live is_in_address = number_in_address("village") == @village_number
   and router.query("code") == @code
   and router.query("puzzle") is none
 
 // The address is the way back to a game, and the way to pass it on. Every page test checks this.
-tested claim @names_open_game
+tested claim @is_in_address
 
 pub fn name_open_game() { router.replace(@link) }
 
 task name_first_game {
-  if @names_open_game { return }
+  if @is_in_address { return }
   is_link = router.query("code") is not none or router.query("puzzle") is not none
   is_followed = linked_level() is some(level) and linked_puzzle(level) == play.game.puzzle.number
   if is_link and not is_followed {
