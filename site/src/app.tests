@@ -1,5 +1,5 @@
 import test_tabs { BrowserTab, css, open_tab, wait }
-import ./playing { barn_puzzle, click_each }
+import ./playing { barn_puzzle, click_each, pick_by_the_barn }
 import ./screens { Pointer, small_phone, with_finger, with_mouse }
 
 with test_tabs
@@ -13,6 +13,25 @@ test "the first screen has Little Dawdle, with Tansy at the School" {
   expect tab.texts(css(".map .minutes"))
     == ["5", "6", "5", "6", "4", "5", "6", "5", "6", "6", "4", "6"]
   expect tab.count(css(".map .pip")) == 9 * 3 and tab.count(css(".map .pip.certain")) == 0
+}
+
+test "the puzzle in README.md goes as it says" {
+  tab = open_tab(barn_puzzle)
+  expect tab.texts(css(".hidings b")) == ["72"]
+  afternoons: List<(List<Str>, Str, Str)> = [
+    ([], "School → Barn → Oak → Home", "20"),
+    (["Barn", "Home–Oak"], "Barn → Oak → Pond → Home", "6"),
+    (["School", "Open all", "Barn–Oak", "Pond–School"], "School → Barn → Pond → Home", "1"),
+  ]
+  for (presses, route, hidings) in afternoons {
+    click_each(tab, presses + ["Send her home"])
+    wait(3s)  // Now she's home.
+    expect tab.texts(css(".route")) == [route] and tab.texts(css(".hidings b")) == [hidings]
+  }
+
+  expect tab.is_visible("You know enough to fill the basket!")
+  pick_by_the_barn(tab)
+  expect tab.is_visible("Jam for tea!") and tab.count(css(".won")) == 3
 }
 
 test "a gate closes and opens again, by the pointer or the keys" {
