@@ -11,6 +11,8 @@ pub fn distances_home(village: Village, felt: [Minutes], closed: [LaneId]) -> Di
   claim are_shortest(village, felt, closed, result)
   claim terminates
 
+  // Each gate is looked up once, and not on every pass, since a forecast does this for each hiding.
+  is_closed = closed_flags(village.lanes.size, closed)
   var distances = List<Int?>.filled(village.place_count, none)
   distances[village.home] = 0
   loop {
@@ -28,13 +30,23 @@ pub fn distances_home(village: Village, felt: [Minutes], closed: [LaneId]) -> Di
         }
       }
 
-      if closed.has(id) { continue }
+      if is_closed[id] { continue }
       if shorten(edit distances, lane.from, lane.to, felt[id]) { is_settled = false }
       if shorten(edit distances, lane.to, lane.from, felt[id]) { is_settled = false }
     }
 
     if is_settled { return distances }
   }
+}
+
+fn closed_flags(lane_count: Size, closed: [LaneId]) -> List<Bool> {
+  claim result.size == lane_count
+  claim every id in 0..lane_count { result[id] == closed.has(id) }
+  claim terminates
+
+  var flags = List.filled(lane_count, false)
+  for id in 0..lane_count { flags[id] = closed.has(id) }
+  flags
 }
 
 // Returns whether going by way of `next` was a shortcut from `place`.
